@@ -1,6 +1,6 @@
-type Small = Int where 0 <= it <= 20
+import ./sketches { span }
 
-fn span(start: Minute, end: Minute) -> Span { Span { start, end } }
+type Small = Int where 0 <= it <= 20
 
 expect Spans.of([span(8, 9), span(1, 3), span(3, 5), span(2, 4)]).list == [span(1, 5), span(8, 9)]
 expect Spans {}.gaps() == [all_time]

@@ -1,0 +1,108 @@
+// Works out from heartbeats when the monitor, a store or one of its servers was silent.
+//
+// Each level is judged only on time when the level above it was heard. So a silent monitor isn't
+// blamed on the stores, and a store that's cut off isn't blamed on one of its servers.
+import ./spans { Minute, Span, Spans, covers, earliest, latest }
+
+// The upper limit is only there to keep the arithmetic in range.
+pub type Positive = Int where 1 <= it <= 1_000_000_000
+
+// Servers send a heartbeat every `interval` minutes, and are silent once they miss `misses` in a
+// row.
+pub data Cadence { interval: Positive, misses: Positive }
+
+// Returns the minutes that a heartbeat vouches for, which last until the next one is due.
+pub fn Cadence.vouched_by(self, heartbeat: Minute) -> Span {
+  claim result.start <= heartbeat < result.end
+
+  Span { start: heartbeat, end: heartbeat + @interval }
+}
+
+// The minutes that the heartbeats of a store's two servers vouch for.
+pub data Servers { a: Spans, b: Spans }
+
+// These may overlap: a store that's cut off stays so through a silence of the monitor.
+pub data Silences { cut_off: Spans, either_server: Spans }
+
+// Returns when the monitor wasn't listening, given the minutes in which it heard from anyone.
+pub fn of_monitor(heard: Spans, interval: Positive) -> Spans {
+  // A whole interval without a heartbeat is always a silence, from its first minute to its last.
+  claim every gap in heard.gaps() {
+    if gap.end - gap.start >= interval {
+      every minute in gap.start..gap.end { covers(result.list, minute) }
+    }
+  }
+
+  gaps = heard.gaps().filter(gap => gap.length() >= interval)
+  Spans.of(gaps + brief_returns(gaps, interval))
+}
+
+// A monitor that keeps crashing hears a few heartbeats each time it starts. That says nothing about
+// the other servers, unless it listens for a whole interval between two partial minutes.
+fn brief_returns(gaps: [Span], interval: Positive) -> List<Span> {
+  var brief = List<Span>()
+  for at in 1..gaps.size {
+    between = Span { start: gaps[at - 1].end, end: gaps[at].start }
+    if between.length() < interval + 2 { brief.push(between) }
+  }
+
+  brief
+}
+
+pub fn of_store(servers: Servers, monitor_silent: Spans, cadence: Cadence) -> Silences {
+  // A store is never cut off while a heartbeat from either server vouches for it.
+  claim every minute: Int {
+    if covers(servers.a.list, minute) or covers(servers.b.list, minute) {
+      not covers(result.cut_off.list, minute)
+    }
+  }
+
+  cut_off = find(servers.a.union(servers.b), monitor_silent, cadence)
+  store_unheard = cut_off.union(monitor_silent)
+  a_silent = find(servers.a, store_unheard, cadence)
+  b_silent = find(servers.b, store_unheard, cadence)
+  Silences { cut_off, either_server: a_silent.union(b_silent) }
+}
+
+// Returns the gaps in `vouched` in which too many heartbeats were missed. Those that were due in
+// `excused` time couldn't have been heard, so they don't count.
+fn find(vouched: Spans, excused: Spans, cadence: Cadence) -> Spans {
+  claim every minute: Int {
+    not (covers(vouched.list, minute) and covers(result.list, minute))
+  }
+
+  if vouched.list.is_empty() { return Spans.of([spans.all_time]) }
+
+  judged = clear_of(excused)
+  var silences = List<Span>()
+  for gap in vouched.gaps() {
+    if missed_in(gap, judged, cadence.interval) < cadence.misses { continue }
+
+    // A heartbeat that was due in the minute before excused time may have been lost to it.
+    is_at_edge = excused.has(gap.start + 1) and not excused.has(gap.start)
+    start = if is_at_edge { gap.start + 1 } else { gap.start }
+    if start < gap.end { silences.push(Span { start, end: gap.end }) }
+  }
+
+  Spans.of(silences)
+}
+
+// Returns the minutes that are neither in `excused` nor next to it. A silence seldom begins or ends
+// on the minute, so it has usually taken part of its neighbors.
+fn clear_of(excused: Spans) -> Spans {
+  Spans.of(excused.gaps().filter_map(gap => {
+    if gap.length() > 2 { Span { start: gap.start + 1, end: gap.end - 1 } } else { none }
+  }))
+}
+
+// Counts the heartbeats that were surely due in the judged parts of a gap. One is due as the gap
+// begins. After excused time the server's rhythm isn't known, so only whole intervals count.
+fn missed_in(gap: Span, judged: Spans, interval: Positive) -> Int {
+  judged.within(gap).sum(part => {
+    if part.start == gap.start {
+      part.length().ceil_div(interval)
+    } else {
+      part.length() / interval
+    }
+  })
+}

@@ -1,0 +1,79 @@
+import ./sketches { marked, sketch_of, span }
+
+fn monitor(heard: Str, interval: Positive = 1) -> Text {
+  sketch_of(of_monitor(marked(heard), interval), heard.size)
+}
+
+// Returns when the store was cut off, and when either server was silent.
+fn store(a: Str, b: Str, monitor_silent: Str = "", interval: Positive = 1) -> (Text, Text) {
+  servers = Servers { a: marked(a, interval), b: marked(b, interval) }
+  outside_log = Spans.of([span(earliest, 0), span(a.size, latest)])
+  found =
+    of_store(servers, marked(monitor_silent).union(outside_log), Cadence { interval, misses: 3 })
+  (sketch_of(found.cut_off, a.size), sketch_of(found.either_server, a.size))
+}
+
+test "the monitor is silent when nobody is heard for a whole interval" {
+  expect monitor("..xxx.xxx...") == "xx...x...xxx"
+  expect monitor("x..x..x...x..x..x", interval: 3) == ".......xxx......."
+  expect monitor("....") == "xxxx"
+}
+
+test "a monitor that only comes back for a moment is still silent" {
+  expect monitor("xxx..x..xx..xxx") == "...xxxxxxxxx..."
+}
+
+test "two lost heartbeats are forgiven, and three are a silence" {
+  expect store("xx..xx...xx", "xx..xxxxxxx") == ("...........", "......xxx..")
+  expect store("xx...xx", "xx...xx") == ("..xxx..", ".......")
+}
+
+test "a silence begins when the first missed heartbeat was due" {
+  expect store("x.x......x.x", "x.x.x.x.x.x.", interval: 2) == ("............", "....xxxxx...")
+}
+
+test "servers that fail one after the other don't cut the store off" {
+  expect store("xx....xxxxxx", "xxxxx.....xx") == ("............", "..xxxxxxxx..")
+}
+
+test "a server that comes back late is silent, though the store isn't cut off any more" {
+  expect store("xx...xxxxxxx", "xx........xx") == ("..xxx.......", "..xxxxxxxx..")
+}
+
+test "a store that's silent on both sides of the monitor's silence has one outage" {
+  expect store("xx.........xx", "xx.........xx", ".....xxx.....").0 == "..xxxxxxxxx.."
+}
+
+test "a store that fails while the monitor is silent isn't blamed for the minute before" {
+  expect store("xxx........xx", "xxx........xx", "....xx.......").0 == "....xxxxxxx.."
+}
+
+test "a server that was never heard is silent, however short the log" {
+  expect store("xxx", "...") == ("...", "xxx")
+  expect store("...", "...").0 == "xxx"
+}
+
+type Interval = Int where 1 <= it <= 6
+type Second = Int where 0 <= it <= 3600
+
+// The monitor fails at any second, for any time, and the servers keep sending. Other stores fill
+// every minute in which it listens at all.
+test "a failing monitor never makes a working server look silent" (
+  interval: Interval,
+  phases: (Second, Second),
+  failures: [(Second, Second)],
+) {
+  var heard = List<Span>(), a = List<Span>(), b = List<Span>()
+  cadence = Cadence { interval, misses: 3 }
+  for second in 0..7200 by 5 {
+    if failures.any(((start, length)) => start <= second < start + length / 4) { continue }
+    minute = second / 60
+    heard.push(span(minute, minute + 1))
+    if (second + phases.0 * 5) % (interval * 60) == 0 { a.push(cadence.vouched_by(minute)) }
+    if (second + phases.1 * 5) % (interval * 60) == 0 { b.push(cadence.vouched_by(minute)) }
+  }
+
+  monitor_silent = of_monitor(Spans.of(heard), interval)
+  found = of_store(Servers { a: Spans.of(a), b: Spans.of(b) }, monitor_silent, cadence)
+  expect found.cut_off.list.is_empty() and found.either_server.list.is_empty()
+}
