@@ -15,6 +15,9 @@ pub fn marked(sketch: Str, length: Int = 1) -> Spans {
 
 pub fn sketch_of(set: Spans, minutes: Int) -> Text {
   var sketch = ""
-  for minute in 0..minutes { sketch.add(if set.has(minute) { "x" } else { "." }) }
+  for minute in 0..minutes {
+    sketch.add(if set.has(minute) { "x" } else { "." })
+  }
+
   sketch
 }

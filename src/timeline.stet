@@ -1,0 +1,93 @@
+// Gives each minute of a store's time exactly one state.
+import ./silences { Silences }
+import ./spans { Minute, Span, Spans, covers }
+
+pub table State | title: Str {
+  healthy       | "Healthy"
+  one_server    | "One server"
+  cut_off       | "Cut off"
+  maintenance   | "Maintenance"
+  unknown       | "Unknown"
+}
+
+table state_for(
+  is_monitor_silent: Bool,
+  is_cut_off: Bool,
+  is_server_silent: Bool,
+  is_planned: Bool,
+) -> State {
+  true  | _     | _     | _     => :unknown
+  false | false | false | _     => :healthy
+  false | _     | _     | true  => :maintenance
+  false | true  | _     | false => :cut_off
+  false | false | true  | false => :one_server
+}
+
+// All that's known about one store.
+pub data Evidence {
+  monitor_silent: Frozen<Spans>,
+  silences: Silences,
+  maintenance: Spans,
+  open: Spans,
+}
+
+pub data Segment { span: Span, state: State, is_open: Bool }
+
+// Whether the evidence bears out what a segment says of one minute.
+pub spec fn is_borne_out(segment: Segment, minute: Int, evidence: Evidence) -> Bool {
+  is_unknown = covers(evidence.monitor_silent.list, minute)
+  is_cut_off = covers(evidence.silences.cut_off.list, minute)
+  is_silent = is_cut_off or covers(evidence.silences.either_server.list, minute)
+  is_planned = covers(evidence.maintenance.list, minute)
+  segment.is_open == covers(evidence.open.list, minute) and match segment.state {
+    :unknown => is_unknown
+    :healthy => not is_unknown and not is_silent
+    :maintenance => not is_unknown and is_silent and is_planned
+    :cut_off => not is_unknown and is_cut_off and not is_planned
+    :one_server => not is_unknown and is_silent and not is_cut_off and not is_planned
+  }
+}
+
+// Returns the segment that begins at `start`, and lasts until the evidence changes or `limit`.
+pub fn Evidence.segment_at(self, start: Minute, limit: Minute) -> Segment {
+  require start < limit
+  claim result.span.start == start and result.span.end <= limit
+  claim every minute in start..result.span.end { is_borne_out(result, minute, self) }
+
+  monitor = @monitor_silent.run_at(start)
+  store = @silences.cut_off.run_at(start)
+  server = @silences.either_server.run_at(start)
+  planned = @maintenance.run_at(start)
+  open = @open.run_at(start)
+  silence_changes = min(monitor.until, min(store.until, server.until))
+  plan_changes = min(planned.until, open.until)
+  Segment {
+    span: Span { start, end: min(limit, min(silence_changes, plan_changes)) },
+    state: state_for(monitor.is_inside, store.is_inside, server.is_inside, planned.is_inside),
+    is_open: open.is_inside,
+  }
+}
+
+// Cuts the period into segments, in order.
+pub fn Evidence.timeline(self, period: Span) -> List<Segment> {
+  claim result.size > 0
+  claim result[0].span.start == period.start and result[result.size - 1].span.end == period.end
+  claim every i in 1..result.size { result[i - 1].span.end == result[i].span.start }
+  claim result.sum(segment => segment.span.length()) == period.length()
+  claim every segment in result {
+    every minute in segment.span.start..segment.span.end { is_borne_out(segment, minute, self) }
+  }
+
+  var segments = List<Segment>(), at = period.start
+  while at < period.end {
+    invariant at <= period.end
+    invariant at == if segments.last() is some(last) { last.span.end } else { period.start }
+    invariant segments.sum(segment => segment.span.length()) == at - period.start
+
+    next = @segment_at(at, period.end)
+    segments.push(next)
+    at = next.span.end
+  }
+
+  segments
+}
