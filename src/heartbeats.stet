@@ -1,0 +1,94 @@
+// Reads the heartbeat log a line at a time. Its rows may come in any order.
+//
+// A server's consecutive heartbeats are joined as they're read, so a log that's roughly in order
+// takes memory for its gaps and not for its length.
+import csv
+import time
+import ./calendar
+import ./chain { BadInput, Store }
+import ./silences { Cadence, Servers }
+import ./spans { Minute, Span, Spans }
+
+// `any_heard` has the minutes in which the monitor logged anything. `stores` is in the order of the
+// list of stores.
+pub data Heard { any_heard: Spans, stores: List<Servers> }
+
+data Row { time: Text, store: Text, server: Text }
+Row is csv.Csv
+
+type Server { name: Text, vouched: List<Span> }
+
+pub type Reader {
+  rows: csv.LineReader,
+  cadence: Cadence,
+  positions: Map<Text, Int>,
+  servers: List<List<Server>>,
+  minutes: Set<Minute> = Set(),
+}
+
+pub fn Reader.new(stores: [Store], cadence: Cadence) -> Reader {
+  var positions = Map<Text, Int>()
+  for position, store in stores { positions[store.name] = position }
+  servers = List.filled(stores.size, List<Server>())
+  Reader { rows: csv.named_line_reader(','), cadence, positions, servers }
+}
+
+pub fn Reader.add_line(edit self, line: [u8]) {
+  match @rows.add_line(line) {
+    :need_input => {}
+    :invalid(kind) => fail @unreadable(kind)
+    :row => {
+      row = @rows.decode<Row>(csv.RecordOptions { trim_cells: true }) catch e {
+        fail BadInput.of_record(e)
+      }
+
+      @add_row(row)
+    }
+  }
+}
+
+fn Reader.add_row(edit self, row: Row) {
+  moment = time.parse(row.time)
+    else fail @mistake("\"{row.time}\" isn't a time such as 2027-01-04T06:30:12Z")
+  minute = calendar.minute_of(moment)
+  _ = @minutes.add(minute)
+  if row.store == chain.monitor_name { return }
+
+  position = @positions.get(row.store) else fail @mistake("\"{row.store}\" isn't a listed store")
+  if row.server.is_empty() { fail @mistake("the server has no name") }
+  vouched = @cadence.vouched_by(minute)
+  if edit @servers[position].first_where(server => server.name == row.server) is some(server) {
+    spans.add_to(edit server.vouched, vouched)
+  } else if @servers[position].size < 2 {
+    @servers[position].push(Server { name: row.server, vouched: [vouched] })
+  } else {
+    fail @mistake("\"{row.server}\" would be a third server in \"{row.store}\"")
+  }
+}
+
+pub fn Reader.finish(take self) -> Heard {
+  if @rows.end() is :invalid(kind) { fail @unreadable(kind) }
+
+  // This catches a file that has one row and no header, or is the wrong file altogether.
+  for column in csv.column_names<Row>() {
+    if not @rows.names.any(name => name.trim() == column) {
+      fail BadInput { line: 1, message: "the header has no column \"{column}\"" }
+    }
+  }
+
+  Heard {
+    any_heard: Spans.of(@minutes.map(minute => Span { start: minute, end: minute + 1 })),
+    stores: @servers.map(pair => Servers { a: vouched_for(pair, 0), b: vouched_for(pair, 1) }),
+  }
+}
+
+// A server that the log never names was never heard.
+fn vouched_for(servers: [Server], position: Int) -> Spans {
+  if servers.get(position) is some(server) { Spans.of(server.vouched) } else { Spans.of([]) }
+}
+
+fn Reader.mistake(self, message: Str) -> BadInput { BadInput { line: @rows.line, message } }
+
+fn Reader.unreadable(self, kind: csv.ErrorKind) -> BadInput {
+  BadInput { line: @rows.error_line(), message: kind.message().text() }
+}

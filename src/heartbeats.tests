@@ -1,0 +1,43 @@
+import zone { Zone }
+import ./sketches { span }
+
+fn read_log(text: Str) -> Heard {
+  stores = chain.read_stores("store,region,hours\nAyr,N,24/7\nRye,S,24/7", Zone.new_utc())
+  var reader = Reader.new(stores, Cadence { interval: 2, misses: 3 })
+  for line in text.lines() { reader.add_line(line) }
+  reader.finish()
+}
+
+fn problem(rows: Str) -> Text {
+  _ = read_log("time,store,server\n{rows}") catch e { return "{e.line}: {e.message}" }
+  "none"
+}
+
+test "rows may be repeated, out of order and at any offset" {
+  heard = read_log("""
+    server,store,time,load
+    till-1,Rye,1970-01-01T00:09:59Z,0.3
+    till-2,Rye,1970-01-01T01:03:00+01:00,0.1
+    till-1,Rye,1970-01-01T00:00:30Z,0.2
+    till-1,Rye,1970-01-01T00:02:01.5Z,0.2
+    till-1,Rye,1970-01-01T00:02:01.5Z,0.2
+    ,monitor,1970-01-01T00:20:00Z,
+    """)
+
+  expect heard.any_heard.list == [span(0, 1), span(2, 4), span(9, 10), span(20, 21)]
+  expect heard.stores.map(servers => (servers.a.list, servers.b.list))
+    == [([], []), ([span(0, 4), span(9, 11)], [span(3, 5)])]
+}
+
+test "a mistake in the log is refused, with its line" {
+  at = "2027-01-04T06:30:12Z"
+  expect problem("") == "none"
+  expect problem("{at},Hull,a") == `2: "Hull" isn't a listed store`
+  expect problem("{at},Ayr,") == "2: the server has no name"
+  expect problem("{at},Ayr,a\n{at},Ayr,b\n{at},Ayr,c") == `4: "c" would be a third server in "Ayr"`
+  expect problem("2027-01-04 06:30,Ayr,a")
+    == `2: "2027-01-04 06:30" isn't a time such as 2027-01-04T06:30:12Z`
+  expect problem("{at},Ay").starts_with("2: ")
+  expect problem("{at},Ayr,\"a").starts_with("2: ")
+  expect read_log(each("", "{at},Ayr,a")) fails BadInput { line: 1, .. }
+}
