@@ -1,0 +1,32 @@
+// Puts together all that the table and the picture show.
+import zone { Zone }
+import ./calendar
+import ./chain { Store }
+import ./heartbeats { Heard }
+import ./history { History }
+import ./silences { Cadence }
+import ./spans { Minute, Span }
+
+pub data Settings { period: Span, clocks: Zone, cadence: Cadence }
+
+pub data Report { settings: Settings, monitor_silent: List<Span>, stores: List<History> }
+
+pub fn Report.of(stores: [Store], heard: Heard, settings: Settings) -> Report {
+  require heard.stores.size == stores.size
+
+  Settings { period, cadence, .. } = settings
+  monitor_silent = Frozen.of(silences.of_monitor(heard.any_heard, cadence.interval))
+  histories = List.filled_by(stores.size, at => {
+    History.of(stores[at], heard.stores[at], monitor_silent, cadence, period)
+  })
+
+  Report { settings, monitor_silent: monitor_silent.within(period), stores: histories }
+}
+
+pub fn Report.time(self, minute: Minute) -> Text { calendar.format(minute, @settings.clocks) }
+
+pub fn Report.describe_period(self) -> Text {
+  period = @settings.period
+  place = @settings.clocks.name() else "UTC"
+  "{@time(period.start)} until {@time(period.end)}, {place} ({period.length().with_noun("minute", "minutes")})"
+}
