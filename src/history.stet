@@ -1,11 +1,19 @@
 // What happened to one store during the reporting period.
 import ./chain { Store }
 import ./silences { Cadence, Servers }
-import ./spans { Span, Spans, covers }
+import ./spans { Minute, Span, Spans, covers }
 import ./timeline { Evidence, Segment, State }
 import ./uptime { Uptime, minutes_in }
 
-pub data History { name: Text, region: Text, timeline: List<Segment> }
+// One silence of a whole store. Maintenance or a silent monitor in the middle doesn't split it.
+pub data Outage {
+  began: Minute,        // The first minute that's cut off, which may be before the period.
+  is_start_seen: Bool,  // This is false if the monitor came back to find the store cut off.
+  extent: Span,         // From the first minute that's cut off in the period, through the last.
+  downtime: Size,       // How many of those minutes count against the store.
+}
+
+pub data History { name: Text, region: Text, timeline: List<Segment>, outages: List<Outage> }
 
 pub fn History.of(
   store: Store,
@@ -46,7 +54,25 @@ pub fn History.of(
 
   segments = evidence.timeline(period)
   proof uptime.states_add_up(segments)
-  History { name: store.name, region: store.region, timeline: segments }
+  outages =
+    evidence.silences.cut_off.list.filter_map(silence => outage_in(silence, evidence, period))
+  History { name: store.name, region: store.region, timeline: segments, outages }
+}
+
+// Returns none if all of the silence is outside the period, in maintenance or unknown.
+fn outage_in(silence: Span, evidence: Evidence, period: Span) -> Outage? {
+  reported = evidence.timeline(try silence.clip(period))
+  first = try reported.first_where(segment => segment.state == :cut_off)
+  last = try reported.last_where(segment => segment.state == :cut_off)
+  whole = evidence.timeline(silence)
+  onset = whole.first_where(segment => segment.state == :cut_off)
+    else panic("part of the silence is cut off")
+  Outage {
+    began: onset.span.start,
+    is_start_seen: not evidence.monitor_silent.has(onset.span.start - 1),
+    extent: Span { start: first.span.start, end: last.span.end },
+    downtime: Uptime.of(reported).down,
+  }
 }
 
 pub fn History.minutes(self, state: State) -> Int { minutes_in(state, @timeline) }

@@ -15,13 +15,14 @@ import ./spans { Minute, Span }
 // Turns the heartbeats of store servers into a report of each store's availability.
 data Options {
   heartbeats: cli.FileOrDash,  // CSV with time, store and server, or - for standard input
-  stores: cli.File,            // CSV with store, region, hours and, if you like, zone
-  maintenance: cli.File?,      // CSV with stores, from and until
-  from: Text,                  // when the period begins, as 2027-01-04 or 2027-01-04T06:30
-  until: Text,                 // when it ends, which isn't included
-  zone: Text = "UTC",          // the time zone of the report, such as Europe/London
-  interval: Positive = 1,      // the minutes between a server's heartbeats
-  misses: Positive = 3,        // how many missed heartbeats in a row make a silence
+  stores: cli.File,  // CSV with store, region, hours and, if you like, zone
+  maintenance: cli.File?,  // CSV with stores, from and until
+  from: Text,  // when the period begins, as 2027-01-04 or 2027-01-04T06:30
+  until: Text,  // when it ends, which isn't included
+  zone: Text = "UTC",  // the time zone of the report, such as Europe/London
+  interval: Positive = 1,  // the minutes between a server's heartbeats
+  misses: Positive = 3,  // how many missed heartbeats in a row make a silence
+  together: u32?,  // how far apart an incident's outages may begin (default: the interval + 2)
 }
 
 Options is cli.Cli {
@@ -51,7 +52,10 @@ fn read_settings(options: Options) -> Settings {
   if end <= start { fail bad_option("--until has to be later than --from") }
 
   cadence = Cadence { interval: options.interval, misses: options.misses }
-  Settings { period: Span { start, end }, clocks, cadence }
+
+  // Stores that fail at one instant are found missing up to an interval apart.
+  together = if options.together is some(minutes) { Int(minutes) } else { options.interval + 2 }
+  Settings { period: Span { start, end }, clocks, cadence, together }
 }
 
 fn read_time(option: Str, text: Str, clocks: Zone) -> Minute {

@@ -52,6 +52,10 @@ test "a regional outage, a silent monitor, a failed server and maintenance that 
     Oban   North        16           0        4            0        4         5           3        62.50%
     Rye    South        15           0        3            2        4        15           3        83.33%
 
+    Incident  Began             Length  Open, down  Reach            Stores
+           1  2027-01-04 10:04      5m           8  Regional: North  Ayr, Oban
+           2  2027-01-04 10:20      3m           3  Single store     Rye
+
     Monitor silent    Length
     2027-01-04 10:12      4m
 
@@ -71,8 +75,19 @@ test "an empty log leaves every minute unknown" with scenarios {
 test "the monitor's own heartbeats show that the whole chain was cut off" with scenarios {
   with_tool(() => {
     write_file("log.csv", log_of([("monitor,", "x".repeat(24))]))
-    expect run_command(usual).stdout.lines()[3].words().list().join(" ")
-      == "Ayr North 0 0 24 0 0 0 24 0.00%"
+    printed = run_command(usual).stdout
+    expect printed.lines()[3].words().list().join(" ") == "Ayr North 0 0 24 0 0 0 24 0.00%"
+    expect printed.contains(
+      "1  by 2027-01-04 10:00     24m          56  Whole chain  Ayr, Oban, Rye\n"
+    )
+  })
+}
+
+test "an outage keeps its start when the period begins in the middle of it" with scenarios {
+  with_tool(() => {
+    printed = run_command(usual.replace("10:00", "10:07") + " --together 0").stdout
+    expect printed.contains("1  2027-01-04 10:04      2m           2  Single store  Ayr\n")
+    expect printed.contains("2  2027-01-04 10:05      2m           1  Single store  Oban\n")
   })
 }
 

@@ -6,6 +6,7 @@ import ./timeline { State }
 
 pub fn render(report: Report) -> Text {
   var sections: List<Text> = ["{report.describe_period()}\n", minutes_table(report)]
+  if not report.incidents.is_empty() { sections.push(incidents_table(report)) }
   if not report.monitor_silent.is_empty() { sections.push(monitor_silences(report)) }
   sections.join("\n")
 }
@@ -23,6 +24,22 @@ fn minutes_table(report: Report) -> Text {
 
   alignments = List.filled_by(rows[0].size, at => if at < 2 { unicode.Align.left } else { :right })
   unicode.format_table(rows, alignments)
+}
+
+fn incidents_table(report: Report) -> Text {
+  var rows: List<List<Text>> = [["Incident", "Began", "Length", "Open, down", "Reach", "Stores"]]
+  for at, incident in report.incidents {
+    rows.push([
+      "{at + 1}",
+      report.describe_start(incident),
+      format_length(incident.extent.length()),
+      "{incident.downtime}",
+      incident.reach.describe(),
+      incident.stores.map(store => report.stores[store].name).join(", "),
+    ])
+  }
+
+  unicode.format_table(rows, [:right, :left, :right, :right])
 }
 
 fn monitor_silences(report: Report) -> Text {

@@ -4,12 +4,19 @@ import ./calendar
 import ./chain { Store }
 import ./heartbeats { Heard }
 import ./history { History }
+import ./incidents { Incident }
 import ./silences { Cadence }
 import ./spans { Minute, Span }
 
-pub data Settings { period: Span, clocks: Zone, cadence: Cadence }
+// Outages began together if their starts are at most `together` minutes apart.
+pub data Settings { period: Span, clocks: Zone, cadence: Cadence, together: Size }
 
-pub data Report { settings: Settings, monitor_silent: List<Span>, stores: List<History> }
+pub data Report {
+  settings: Settings,
+  monitor_silent: List<Span>,
+  stores: List<History>,
+  incidents: List<Incident>,
+}
 
 pub fn Report.of(stores: [Store], heard: Heard, settings: Settings) -> Report {
   require heard.stores.size == stores.size
@@ -20,7 +27,13 @@ pub fn Report.of(stores: [Store], heard: Heard, settings: Settings) -> Report {
     History.of(stores[at], heard.stores[at], monitor_silent, cadence, period)
   })
 
-  Report { settings, monitor_silent: monitor_silent.within(period), stores: histories }
+  found = incidents.find(histories, settings.together)
+  Report {
+    settings,
+    monitor_silent: monitor_silent.within(period),
+    stores: histories,
+    incidents: found,
+  }
 }
 
 pub fn Report.time(self, minute: Minute) -> Text { calendar.format(minute, @settings.clocks) }
@@ -29,4 +42,8 @@ pub fn Report.describe_period(self) -> Text {
   period = @settings.period
   place = @settings.clocks.name() else "UTC"
   "{@time(period.start)} until {@time(period.end)}, {place} ({period.length().with_noun("minute", "minutes")})"
+}
+
+pub fn Report.describe_start(self, incident: Incident) -> Text {
+  if incident.is_start_seen { @time(incident.began) } else { "by {@time(incident.began)}" }
 }
