@@ -4,8 +4,8 @@ import server/scenarios { CommandResult, run_command, write_file }
 const stores_file = """
   store,region,hours
   Ayr,North,Mon 10:00-11:00
-  Oban,North,Mon 10:00-10:08
   Rye,South,24/7
+  Oban,North,Mon 10:00-10:08
   """
 
 const usual = "log.csv --stores stores.csv --from 2027-01-04T10:00 --until 2027-01-04T10:24"
@@ -78,7 +78,7 @@ test "the monitor's own heartbeats show that the whole chain was cut off" with s
     printed = run_command(usual).stdout
     expect printed.lines()[3].words().list().join(" ") == "Ayr North 0 0 24 0 0 0 24 0.00%"
     expect printed.contains(
-      "1  by 2027-01-04 10:00     24m          56  Whole chain  Ayr, Oban, Rye\n"
+      "1  by 2027-01-04 10:00     24m          56  Whole chain  Ayr, Rye, Oban\n"
     )
   })
 }

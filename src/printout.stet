@@ -15,7 +15,8 @@ fn minutes_table(report: Report) -> Text {
   var header: List<Text> = ["Store", "Region"]
   for state in State.all { header.push(state.title) }
   var rows: List<List<Text>> = [header + ["Open, up", "Open, down", "Availability"]]
-  for store in report.stores {
+  for position in report.rows {
+    store = report.stores[position]
     uptime = store.uptime()
     var row: List<Text> = [store.name, store.region]
     for state in State.all { row.push("{store.minutes(state)}") }

@@ -5,6 +5,7 @@ import ./chain { Store }
 import ./heartbeats { Heard }
 import ./history { History }
 import ./incidents { Incident }
+import ./order
 import ./silences { Cadence }
 import ./spans { Minute, Span }
 
@@ -16,6 +17,7 @@ pub data Report {
   monitor_silent: List<Span>,
   stores: List<History>,
   incidents: List<Incident>,
+  rows: List<Int>,  // Positions in `stores`, in the order that they're shown.
 }
 
 pub fn Report.of(stores: [Store], heard: Heard, settings: Settings) -> Report {
@@ -31,6 +33,7 @@ pub fn Report.of(stores: [Store], heard: Heard, settings: Settings) -> Report {
   Report {
     settings,
     monitor_silent: monitor_silent.within(period),
+    rows: order.arrange(histories, found.map(incident => incident.stores)),
     stores: histories,
     incidents: found,
   }
