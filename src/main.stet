@@ -7,16 +7,18 @@ import zone { Zone }
 import ./calendar
 import ./chain { BadInput, Store }
 import ./heartbeats { Heard }
+import ./picture
 import ./printout
 import ./report { Report, Settings }
 import ./silences { Cadence, Positive }
 import ./spans { Minute, Span }
 
-// Turns the heartbeats of store servers into a report of each store's availability.
+// Turns the heartbeats of store servers into a table of availability, and a picture of it.
 data Options {
   heartbeats: cli.FileOrDash,  // CSV with time, store and server, or - for standard input
   stores: cli.File,  // CSV with store, region, hours and, if you like, zone
   maintenance: cli.File?,  // CSV with stores, from and until
+  svg: cli.File?,  // where to save the picture
   from: Text,  // when the period begins, as 2027-01-04 or 2027-01-04T06:30
   until: Text,  // when it ends, which isn't included
   zone: Text = "UTC",  // the time zone of the report, such as Europe/London
@@ -30,7 +32,8 @@ Options is cli.Cli {
   from as "--from TIME",
   until as "--until TIME",
   zone as "--zone NAME",
-  interval as "--interval MINUTES"
+  interval as "--interval MINUTES",
+  together as "--together MINUTES"
 }
 
 table Trouble | exit_code: u8 {
@@ -62,7 +65,7 @@ fn read_time(option: Str, text: Str, clocks: Zone) -> Minute {
   calendar.parse(text, clocks) catch e { fail bad_option("{option}: \"{text}\" {e.message}") }
 }
 
-// Runs `read`, and names the file in any failure.
+// Runs `read_file`, and names the file in any failure.
 fn reading<T>(file: Str, read_file: fn() -> T fails BadInput | io.Error) -> T {
   read_file() catch e {
     fail match e {
@@ -95,10 +98,25 @@ fn read_log(file: cli.FileOrDash, stores: [Store], cadence: Cadence) -> Heard {
   })
 }
 
+fn refuse_to_replace_input(output: cli.File, options: Options) {
+  for input in [options.heartbeats.file(), options.stores, options.maintenance] {
+    if input is not some(file) { continue }
+    is_same = reading(file.text(), () => io.is_same_file(file.path(), output.path()))
+    if is_same { fail bad_option("--svg names one of the inputs") }
+  }
+}
+
 fn run(options: Options) {
   settings = read_settings(options)
+  if options.svg is some(file) { refuse_to_replace_input(file, options) }
   stores = read_chain(options, settings.clocks)
   found = Report.of(stores, read_log(options.heartbeats, stores, settings.cadence), settings)
+  if options.svg is some(file) {
+    io.save_or_print(file.path(), add => add(picture.render(found))) catch e {
+      fail Failure { trouble: :unwritable, message: "the picture wasn't saved: {e}" }
+    }
+  }
+
   io.with_stdout(add => add(printout.render(found))) catch e {
     fail Failure { trouble: :unwritable, message: "the report is incomplete: {e}" }
   }

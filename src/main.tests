@@ -1,5 +1,5 @@
 // These tests run the real main on a simulated machine.
-import server/scenarios { CommandResult, run_command, write_file }
+import server/scenarios { CommandResult, read_file, run_command, write_file }
 
 const stores_file = """
   store,region,hours
@@ -91,6 +91,18 @@ test "an outage keeps its start when the period begins in the middle of it" with
   })
 }
 
+test "the picture has each store's name, outages and availability" with scenarios {
+  with_tool(() => {
+    write_file("stores.csv", stores_file + "\nM&S <new>,South,24/7")
+    expect run_command("{usual} --svg out.svg") == run_command(usual)
+    svg = read_file("out.svg") else panic("it wasn't saved")
+    expect svg.starts_with("<svg ") and svg.ends_with("</svg>\n")
+    expect svg.contains(">M&amp;S &lt;new&gt;</text>")
+    expect svg.count("<path fill='#b3141f'") == 4
+    expect ["75.00%", "62.50%", "0.00%"].all(figure => svg.contains(">{figure}</text>"))
+  })
+}
+
 test "each mistake has its message and its exit code" with scenarios {
   with_tool(() => {
     expect run_command("{usual} --zone Mars") == refusal(2, `--zone: "Mars" isn't a time zone`)
@@ -100,6 +112,8 @@ test "each mistake has its message and its exit code" with scenarios {
       == refusal(2, `--until: "2027-01-04T10:24:01" isn't a whole minute`)
     expect run_command("{usual} --interval 0").exit_code == 2
     expect run_command("{usual} --maintenance x") == refusal(2, `"x": no such file or folder`)
+    expect run_command("{usual} --svg ./log.csv") == refusal(2, "--svg names one of the inputs")
+    expect run_command("{usual} --svg x/out.svg").exit_code == 3
     write_file("log.csv", log_of([("Hull,a", "x")]))
     expect run_command(usual) == refusal(1, `log.csv:2: "Hull" isn't a listed store`)
   })

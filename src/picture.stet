@@ -1,0 +1,165 @@
+// Draws a report as SVG.
+import markup
+import unicode
+import ./axis
+import ./calendar { format_length }
+import ./history { History }
+import ./report { Report }
+import ./spans { Minute, Span, Spans }
+import ./strip { Layers }
+import ./timeline { State }
+
+// A mark reaches from `top` to `bottom` within its row. Heights differ as well as colors, and an
+// outage stands out above and below the strip.
+table Paint   | label: Str        | color: Str | top: Int | bottom: Int {
+  healthy     | "Healthy"         | "#a3d1bc"  | 4        | 18
+  closed      | "Healthy, closed" | "#dcede5"  | 4        | 18
+  one_server  | "One server"      | "#f0a81e"  | 10       | 18
+  downtime    | "Cut off"         | "#b3141f"  | 1        | 21
+  outage      | "Cut off, closed" | "#e8808a"  | 1        | 21
+  maintenance | "Maintenance"     | "#5b8fd6"  | 4        | 18
+  unknown     | "Unknown"         | "#9a9ea6"  | 4        | 18
+}
+
+const ink = "#1f2630"
+const faint_ink = "#626b78"
+const margin = 24
+const row_height = 22
+const baseline = 15  // Of text, from the top of its row.
+const axis_top = 104
+
+// Where the columns begin. The names' columns grow to fit the longest.
+data Columns { region: Int, strip: Int, figures: Int, end: Int }
+
+fn Columns.of(report: Report) -> Columns {
+  names = report.stores.map(store => text_width(store.name)) + [text_width("Monitor")]
+  regions = report.stores.map(store => text_width(store.region))
+  region = margin + (names.max() else 0) + 10
+  left = region + (regions.max() else 0) + 10
+  Columns { region, strip: left, figures: left + strip.width, end: left + strip.width + 190 }
+}
+
+// The viewer chooses the font, so this is an estimate that errs on the wide side.
+fn text_width(text: Str) -> Int {
+  8 * unicode.display_width(text) + 3 * text.bytes.count(b => b is 'A'..='Z' | 'm' | 'w')
+}
+
+pub fn render(report: Report) -> Text {
+  columns = Columns.of(report)
+  monitor_top = axis_top + row_height
+  stores_top = monitor_top + row_height + 8
+  bottom = stores_top + report.rows.size * row_height
+  var rows = List<Html>()
+  for row, position in report.rows {
+    rows.push(store_row(report.stores[position], report, columns, stores_top + row * row_height))
+  }
+
+  width = columns.end + margin
+  height = bottom + margin
+  page: Html = """
+    <svg xmlns="http://www.w3.org/2000/svg" width="{width}" height="{height}" viewBox="0 0 {width} {height}" font-family="Helvetica, Arial, sans-serif" font-size="13" fill="{ink}">
+    <title>Store server uptime</title>
+    <rect width="{width}" height="{height}" fill="#fff"/>
+    <text x="{margin}" y="38" font-size="22" font-weight="bold">Store server uptime</text>
+    <text x="{margin}" y="60" fill="{faint_ink}">{report.describe_period()}</text>
+    {legend(report, columns)}
+    {time_axis(report, columns, bottom)}
+    {headings(columns, stores_top)}
+    {monitor_row(report, columns, monitor_top)}
+    {rows}</svg>
+
+    """
+  page.xml()
+}
+
+fn legend(report: Report, columns: Columns) -> List<Html> {
+  var entries = List<Html>(), x = columns.strip
+  for paint in Paint.all {
+    if paint == :closed and not strip.shows_closed_hours(report.settings.period) { continue }
+    entries.push("""
+      <rect x="{x}" y="{72 + paint.top}" width="14" height="{paint.bottom - paint.top}" fill="{paint.color}"/>
+      <text x="{x + 20}" y="{72 + baseline}">{paint.label}</text>
+      """)
+    x += text_width(paint.label) + 30
+  }
+
+  entries
+}
+
+fn time_axis(report: Report, columns: Columns, bottom: Int) -> List<Html> {
+  var ticks = List<Html>()
+  for tick in axis.ticks(report.settings.period, report.settings.clocks) {
+    x = columns.strip + strip.column(tick.minute, report.settings.period)
+    ticks.push("""
+      <rect x="{x}" y="{axis_top + 4}" width="1" height="{bottom - axis_top}" fill="#c4c9d1"/>
+      <text x="{x + 4}" y="{axis_top + baseline}" font-size="11" fill="{faint_ink}">{tick.label}</text>
+      """)
+  }
+
+  ticks
+}
+
+fn headings(columns: Columns, stores_top: Int) -> Html {
+  """
+    <g text-anchor="end" font-size="11" fill="{faint_ink}">
+    <text x="{columns.end}" y="{stores_top - 20}">During opening hours</text>
+    <text x="{columns.figures + 90}" y="{stores_top - 5}">Available</text>
+    <text x="{columns.end}" y="{stores_top - 5}">Downtime</text>
+    </g>
+    """
+}
+
+fn monitor_row(report: Report, columns: Columns, top: Int) -> Html {
+  silent = Spans.of(report.monitor_silent.map(span => strip.mark(span, report.settings.period)))
+  """
+    <g transform="translate(0 {top})">
+    <text x="{margin}" y="{baseline}" font-style="italic">Monitor</text>
+    <rect x="{columns.strip}" y="10" width="{strip.width}" height="2" fill="{faint_ink}"/>
+    {layer(silent, :unknown, columns)}
+    </g>
+    """
+}
+
+fn store_row(store: History, report: Report, columns: Columns, top: Int) -> Html {
+  layers = Layers.of(store.timeline, report.settings.period)
+
+  // Outages come last, so that nothing is ever painted over one.
+  painted = [
+    layer(Spans.of([Span { start: 0, end: strip.width }]), :healthy, columns),
+    layer(layers.closed, :closed, columns),
+    layer(layers.unknown, :unknown, columns),
+    layer(layers.maintenance, :maintenance, columns),
+    layer(layers.one_server, :one_server, columns),
+    layer(layers.outage, :outage, columns),
+    layer(layers.downtime, :downtime, columns),
+  ]
+
+  uptime = store.uptime()
+  minutes = State.all.map(state => "{state.title}: {store.minutes(state)} min").join(", ")
+  (color, weight) = if uptime.down > 0 { (Paint.downtime.color, 700) } else { (ink, 400) }
+  downtime = if uptime.down > 0 { format_length(uptime.down) } else { "–" }
+  """
+    <g transform="translate(0 {top})">
+    <title>{store.name}. {minutes}</title>
+    <text x="{margin}" y="{baseline}">{store.name}</text>
+    <text x="{columns.region}" y="{baseline}" fill="{faint_ink}">{store.region}</text>
+    {Html.join(painted)}
+    <text x="{columns.figures + 90}" y="{baseline}" text-anchor="end" fill="{color}" font-weight="{weight}">{uptime.percentage()}</text>
+    <text x="{columns.end}" y="{baseline}" text-anchor="end" fill="{faint_ink}">{downtime}</text>
+    </g>
+
+    """
+}
+
+fn layer(marks: Spans, paint: Paint, columns: Columns) -> Html {
+  if marks.list.is_empty() { return "" }
+
+  var outline = ""
+  for mark in marks.list {
+    outline.add(
+      "M{columns.strip + mark.start} {paint.top}h{mark.length()}V{paint.bottom}h-{mark.length()}z"
+    )
+  }
+
+  "<path fill='{paint.color}' d='{outline}'/>"
+}
