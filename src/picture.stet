@@ -110,7 +110,7 @@ fn headings(columns: Columns, stores_top: Int) -> Html {
 }
 
 fn monitor_row(report: Report, columns: Columns, top: Int) -> Html {
-  silent = Spans.of(report.monitor_silent.map(span => strip.mark(span, report.settings.period)))
+  silent = strip.marks(report.monitor_silent, report.settings.period)
   """
     <g transform="translate(0 {top})">
     <text x="{margin}" y="{baseline}" font-style="italic">Monitor</text>

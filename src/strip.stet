@@ -4,7 +4,7 @@ import ./spans { Minute, Span, Spans, covers }
 import ./timeline { Segment }
 
 pub const width = 1008  // A whole number of pixels for each hour of a week.
-pub const min_mark_width = 3
+const min_mark_width = 3
 
 // Returns the column in which a minute begins.
 pub fn column(minute: Minute, period: Span) -> Int {
@@ -16,20 +16,39 @@ pub fn column(minute: Minute, period: Span) -> Int {
 
 // Returns the columns that a span touches, with more on the right if that's too few to see. At the
 // end of the strip, they're added on the left.
-pub fn mark(span: Span, period: Span) -> Span {
+fn mark(span: Span, period: Span) -> Span {
   require period.start <= span.start and span.end <= period.end
   claim 0 <= result.start and result.end <= width and result.length() >= min_mark_width
-  claim result.start <= column(span.start, period) < result.end
-  claim column(span.end, period) <= result.end
+  claim every minute in span.start..span.end { result.start <= column(minute, period) < result.end }
 
   start = min(column(span.start, period), width - min_mark_width)
   end = ((span.end - period.start) * width).ceil_div(period.length())
   Span { start, end: max(end, start + min_mark_width) }
 }
 
-// Marks that overlap are joined, so a strip's size is bounded however often a store flaps.
-fn marks(segments: [Segment], period: Span, is_wanted: fn(Segment) -> Bool) -> Spans {
-  Spans.of(segments.filter(is_wanted).map(segment => mark(segment.span, period)))
+// Whether `x` is one of at least three columns in a row that are painted.
+spec fn is_in_wide_mark(x: Int, painted: [Span]) -> Bool {
+  (covers(painted, x - 2) and covers(painted, x - 1) and covers(painted, x))
+    or (covers(painted, x - 1) and covers(painted, x) and covers(painted, x + 1))
+    or (covers(painted, x) and covers(painted, x + 1) and covers(painted, x + 2))
+}
+
+// Times that touch are joined first, so that closing time doesn't widen the end of a long mark.
+// Marks that overlap are joined too, so a strip's size is bounded however often a store flaps.
+pub fn marks(times: [Span], period: Span) -> Spans {
+  claim every x: Int {
+    if covers(result.list, x) { 0 <= x < width }
+  }
+
+  claim every minute in period.start..period.end {
+    if covers(times, minute) { is_in_wide_mark(column(minute, period), result.list) }
+  }
+
+  Spans.of(Spans.of(times).list.map(span => mark(span, period)))
+}
+
+fn times_when(segments: [Segment], is_wanted: fn(Segment) -> Bool) -> List<Span> {
+  segments.filter(is_wanted).map(segment => segment.span)
 }
 
 // What's painted over a healthy strip, from the bottom layer to the top.
@@ -43,22 +62,29 @@ pub data Layers {
 }
 
 pub fn Layers.of(segments: [Segment], period: Span) -> Layers {
-  // Every outage is painted, at least `min_mark_width` wide.
+  // Every minute of an outage is painted in its place on the strip, at least three pixels wide.
+  claim every x: Int {
+    if covers(result.outage.list, x) { 0 <= x < width }
+  }
+
   claim every segment in segments {
-    if segment.state == :cut_off {
-      every x in mark(segment.span, period).start..mark(segment.span, period).end {
-        covers(result.outage.list, x)
+    every minute in period.start..period.end {
+      if segment.state == :cut_off and segment.span.start <= minute < segment.span.end {
+        is_in_wide_mark(column(minute, period), result.outage.list)
       }
     }
   }
 
   Layers {
     closed: closed_hours(segments, period),
-    unknown: marks(segments, period, segment => segment.state == :unknown),
-    maintenance: marks(segments, period, segment => segment.state == :maintenance),
-    one_server: marks(segments, period, segment => segment.state == :one_server),
-    outage: marks(segments, period, segment => segment.state == :cut_off),
-    downtime: marks(segments, period, segment => segment.state == :cut_off and segment.is_open),
+    unknown: marks(times_when(segments, segment => segment.state == :unknown), period),
+    maintenance: marks(times_when(segments, segment => segment.state == :maintenance), period),
+    one_server: marks(times_when(segments, segment => segment.state == :one_server), period),
+    outage: marks(times_when(segments, segment => segment.state == :cut_off), period),
+    downtime: marks(
+      times_when(segments, segment => segment.state == :cut_off and segment.is_open),
+      period,
+    ),
   }
 }
 

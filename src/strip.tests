@@ -34,3 +34,7 @@ test "closed hours aren't shaded across a year" {
   expect Layers.of([Segment { span: year, state: :healthy, is_open: false }], year).closed.list
     == []
 }
+
+test "a mark isn't widened where it runs just past closing time" {
+  expect marks([span(0, 100), span(100, 101)], span(0, 1008)).list == [span(0, 101)]
+}
