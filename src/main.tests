@@ -98,6 +98,7 @@ test "the picture has each store's name, outages and availability" with scenario
     svg = read_file("out.svg") else panic("it wasn't saved")
     expect svg.starts_with("<svg ") and svg.ends_with("</svg>\n")
     expect svg.contains(">M&amp;S &lt;new&gt;</text>")
+    expect svg.contains(">Regional: North<") and svg.contains(">2 stores: Ayr, Oban<")
     expect svg.count("<path fill='#b3141f'") == 4
     expect ["75.00%", "62.50%", "0.00%"].all(figure => svg.contains(">{figure}</text>"))
   })

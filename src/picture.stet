@@ -3,9 +3,11 @@ import markup
 import unicode
 import ./axis
 import ./calendar { format_length }
+import ./callouts { Callout }
 import ./history { History }
+import ./incidents { Incident }
 import ./report { Report }
-import ./spans { Minute, Span, Spans }
+import ./spans { Span, Spans }
 import ./strip { Layers }
 import ./timeline { State }
 
@@ -47,7 +49,9 @@ fn text_width(text: Str) -> Int {
 pub fn render(report: Report) -> Text {
   columns = Columns.of(report)
   monitor_top = axis_top + row_height
-  stores_top = monitor_top + row_height + 8
+  shown = callouts.choose(report.incidents, report.settings.period)
+  lanes = shown.map(callout => callout.lane + 1).max() else 0
+  stores_top = monitor_top + row_height + lanes * callouts.spacing + 8
   bottom = stores_top + report.rows.size * row_height
   var rows = List<Html>()
   for row, position in report.rows {
@@ -55,7 +59,8 @@ pub fn render(report: Report) -> Text {
   }
 
   width = columns.end + margin
-  height = bottom + margin
+  (key, key_height) = incident_key(report, shown, bottom + margin)
+  height = bottom + margin + key_height
   page: Html = """
     <svg xmlns="http://www.w3.org/2000/svg" width="{width}" height="{height}" viewBox="0 0 {width} {height}" font-family="Helvetica, Arial, sans-serif" font-size="13" fill="{ink}">
     <title>Store server uptime</title>
@@ -66,7 +71,8 @@ pub fn render(report: Report) -> Text {
     {time_axis(report, columns, bottom)}
     {headings(columns, stores_top)}
     {monitor_row(report, columns, monitor_top)}
-    {rows}</svg>
+    {pins(report, shown, columns, stores_top)}
+    {rows}{key}</svg>
 
     """
   page.xml()
@@ -162,4 +168,68 @@ fn layer(marks: Spans, paint: Paint, columns: Columns) -> Html {
   }
 
   "<path fill='{paint.color}' d='{outline}'/>"
+}
+
+// Draws each incident's number above the strips, with a line down to its last store. The lines pass
+// behind the strips, so they hide nothing.
+fn pins(report: Report, shown: [Callout], columns: Columns, stores_top: Int) -> Html {
+  var lines = List<Html>(), badges = List<Html>()
+  for callout in shown {
+    incident = report.incidents[callout.position]
+    last_row = report.rows.find_last_where(store => incident.stores.has(store))
+      else panic("every store has a row")
+    x = columns.strip + callout.column
+    y = stores_top - 14 - callout.lane * callouts.spacing
+    length = stores_top + last_row * row_height + Paint.healthy.top - y
+    lines.push("<rect x='{x}' y='{y}' width='1' height='{length}' fill='{faint_ink}'/>")
+    badges.push(badge(incident, callout.position, x, y))
+  }
+
+  Html.join(lines + badges)
+}
+
+// A shared incident's badge is solid, and a single store's is hollow.
+fn badge(incident: Incident, position: Int, x: Int, y: Int) -> Html {
+  (fill, color) = if incident.stores.size > 1 { (ink, "#fff") } else { ("#fff", ink) }
+  number = "{position + 1}"
+  size = min(11, 28 / number.size)
+  """
+    <circle cx="{x}" cy="{y}" r="9" fill="{fill}" stroke="{ink}"/>
+    <text x="{x}" y="{y + size * 2 / 5}" text-anchor="middle" font-size="{size}" fill="{color}">{number}</text>
+
+    """
+}
+
+// Lists the numbered incidents below the strips. Returns the list and its height.
+fn incident_key(report: Report, shown: [Callout], top: Int) -> (Html, Int) {
+  if shown.is_empty() { return ("", 0) }
+
+  heading = if shown.size < report.incidents.size {
+    "The {shown.size} largest of {report.incidents.size} incidents. The printed report has them all."
+  } else {
+    "Incidents"
+  }
+
+  var lines: List<Html> = [
+    "<text x='{margin}' y='{top + baseline}' font-weight='bold'>{heading}</text>",
+  ]
+  for line, callout in shown {
+    incident = report.incidents[callout.position]
+    y = top + (line + 1) * row_height + baseline
+    lines.push("""
+      {badge(incident, callout.position, margin + 9, y - 4)}
+      <text x="{margin + 170}" y="{y}" text-anchor="end">{report.describe_start(incident)}</text>
+      <text x="{margin + 270}" y="{y}" text-anchor="end">{format_length(incident.extent.length())}</text>
+      <text x="{margin + 290}" y="{y}">{unicode.truncate(incident.reach.describe(), 70)}<tspan dx="12" fill="{faint_ink}">{some_names(report, incident)}</tspan></text>
+
+      """)
+  }
+
+  (Html.join(lines), lines.size * row_height + margin)
+}
+
+fn some_names(report: Report, incident: Incident) -> Text {
+  names = incident.stores.map(store => report.stores[store].name).join(", ")
+  listed = unicode.truncate(names, 60)
+  if incident.stores.size > 1 { "{incident.stores.size} stores: {listed}" } else { listed }
 }
