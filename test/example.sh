@@ -1,0 +1,25 @@
+#!/bin/sh
+# Runs README.md's example, and checks the report against the faults that the example invents.
+set -eu
+example=$(dirname "$0")/../example
+
+python3 "$example/heartbeats.py" > heartbeats.csv
+"$PROGRAM" heartbeats.csv --stores "$example/stores.csv" --maintenance "$example/maintenance.csv" \
+  --from 2027-01-04 --until 2027-01-11 --zone Europe/London --svg strips.svg > report
+
+# Leeds loses one more minute than its neighbors, to a lost heartbeat as its one server comes back.
+cat > expected <<'END'
+Incident  Began                Length  Open, down  Reach             Stores
+       1  2027-01-05 13:10     3h 36m        1076  Regional: North   Carlisle, Durham, Leeds, Newcastle, York
+       2  by 2027-01-07 13:05  4h 55m         295  Single store      Inverness
+       3  2027-01-08 07:00     1h 25m          85  Single store      Exeter
+       4  2027-01-09 09:30     1h 31m         235  Scattered stores  Aberdeen, Truro, York
+       5  2027-01-09 23:30      5h 0m           0  Single store      Derby
+       6  2027-01-10 11:02         3m           3  Single store      Bath
+
+Monitor silent    Length
+2027-01-07 09:20  3h 45m
+END
+sed -n '/^Incident/,$p' report | diff expected -
+
+cmp strips.svg "$example/strips.svg" || { echo "example/strips.svg is out of date"; exit 1; }

@@ -1,0 +1,61 @@
+#!/usr/bin/env python3
+"""Pipes a month of heartbeats from 500 stores through $PROGRAM, and checks every store's figures
+and strip against the outages that were put in."""
+import os
+import random
+import re
+import subprocess
+import xml.etree.ElementTree as xml
+
+STORES, INTERVAL, PERIOD = 500, 5, 31 * 1440
+MONITOR_SILENT = range(40_000, 40_500)
+OUTAGE_COLORS = "#b3141f", "#e8808a"
+
+rng = random.Random(2)
+outages = []
+for store in range(STORES):
+    starts = [day * 1440 + rng.randrange(1, 200) * INTERVAL for day in rng.sample(range(25), store % 4)]
+    own = [range(start, start + rng.randrange(3, 30) * INTERVAL) for start in starts]
+    outages.append(own + [range(38_000, 38_090)] * (store % 10 == 7))
+
+with open("stores.csv", "w") as file:
+    file.write("store,region,hours\n")
+    file.writelines(f"S{store},R{store % 10},24/7\n" for store in range(STORES))
+
+command = [os.environ["PROGRAM"], "-", "--stores", "stores.csv", "--svg", "strips.svg"]
+command += ["--from", "2027-01-01", "--until", "2027-02-01", "--interval", str(INTERVAL)]
+with open("report", "w") as report:
+    program = subprocess.Popen(command, stdin=subprocess.PIPE, stdout=report, text=True)
+    program.stdin.write("time,store,server\n")
+    for minute in range(PERIOD):
+        if minute in MONITOR_SILENT:
+            continue
+        stamp = f"2027-01-{1 + minute // 1440:02}T{minute // 60 % 24:02}:{minute % 60:02}:10Z"
+        program.stdin.write(f"{stamp},monitor,\n")
+        if minute % INTERVAL == 0:
+            up = (store for store in range(STORES) if not any(minute in one for one in outages[store]))
+            program.stdin.write("".join(f"{stamp},S{store},a\n{stamp},S{store},b\n" for store in up))
+    program.stdin.close()
+    assert program.wait() == 0
+
+printed = open("report").read()
+rows = [line.split() for line in printed.splitlines() if re.match(r"S\d", line)]
+assert sorted(int(row[0][1:]) for row in rows) == list(range(STORES))
+assert [row[1] for row in rows[:50]] == ["R7"] * 50 and "Regional: R7" in printed
+for name, _, *minutes, _, _, availability in rows:
+    down = sum(map(len, outages[int(name[1:])]))
+    unknown = len(MONITOR_SILENT)
+    assert list(map(int, minutes)) == [PERIOD - down - unknown, 0, down, 0, unknown], name
+    assert (availability == "100.00%") == (down == 0), name
+
+strips = [group for group in xml.parse("strips.svg").getroot() if group.find("{*}title") is not None]
+assert [strip.find("{*}text").text for strip in strips] == [row[0] for row in rows]
+for strip, row in zip(strips, rows):
+    paths = strip.findall("{*}path")
+    marks = [[tuple(map(int, mark)) for mark in re.findall(r"M(\d+) \d+h(\d+)", path.get("d"))] for path in paths]
+    [(left, width)] = marks[0]
+    for outage in outages[int(row[0][1:])]:
+        x = left + outage.start * width // PERIOD
+        assert paths[-1].get("fill") in OUTAGE_COLORS, row[0]
+        assert any(start <= x < start + length and length >= 3 for start, length in marks[-1]), row[0]
+    assert row[-1] in [text.text for text in strip.findall("{*}text")], row[0]
