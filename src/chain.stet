@@ -97,15 +97,26 @@ fn read_rows<T: csv.Csv + Owned>(text: Str, optional: [Str] = []) -> List<(Int, 
   var rows = List<(Int, T)>()
   {
     var reader = csv.named_reader(text, ',')
+    check_header<T>(reader.names, optional)
     while reader.next() { rows.push((reader.line, reader.decode<T>(options))) }
   } catch e {
     match e {
       csv.ParseError(bad) => fail BadInput { line: bad.line, message: bad.kind.message().text() }
       csv.RecordError(bad) => fail BadInput.of_record(bad)
+      BadInput(bad) => fail bad
     }
   }
 
   rows
+}
+
+// Without this, a file with one row and no header would pass for one with no rows.
+pub fn check_header<T: csv.Csv>(names: [Text], optional: [Str] = []) {
+  for column in csv.column_names<T>() {
+    if not optional.has(column) and not names.any(name => name.trim() == column) {
+      fail BadInput { line: 1, message: "the header has no column \"{column}\"" }
+    }
+  }
 }
 
 pub fn BadInput.of_record(bad: csv.RecordError) -> BadInput {

@@ -51,3 +51,12 @@ test "a window covers a store, a region or the chain" {
 expect windows("Hull,2027-01-01,2027-01-02") fails BadInput { line: 2, .. }
 expect windows("Ayr,2027-01-02,2027-01-02") fails BadInput { line: 2, .. }
 expect windows("Ayr,2027-01-01,soon") fails BadInput { line: 2, .. }
+
+test "a window with no header above it isn't dropped" {
+  var stores = read_stores(three_stores, Zone.new_utc())
+  expect add_maintenance(
+    edit stores,
+    "Ayr,2027-01-04,2027-01-05\n",
+    Zone.new_utc(),
+  ) fails BadInput { line: 1, message: `the header has no column "stores"` }
+}

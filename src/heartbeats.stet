@@ -68,13 +68,7 @@ fn Reader.add_row(edit self, row: Row) {
 
 pub fn Reader.finish(take self) -> Heard {
   if @rows.end() is :invalid(kind) { fail @unreadable(kind) }
-
-  // This catches a file that has one row and no header, or is the wrong file altogether.
-  for column in csv.column_names<Row>() {
-    if not @rows.names.any(name => name.trim() == column) {
-      fail BadInput { line: 1, message: "the header has no column \"{column}\"" }
-    }
-  }
+  chain.check_header<Row>(@rows.names)
 
   Heard {
     any_heard: Spans.of(@minutes.map(minute => Span { start: minute, end: minute + 1 })),
