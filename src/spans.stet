@@ -114,11 +114,12 @@ pub fn Spans.within(self, window: Span) -> List<Span> {
 // Returns the spans between those of the set, and before and after them, in order.
 pub fn Spans.gaps(self) -> List<Span> {
   claim every minute in earliest..latest { covers(result, minute) != covers(@list, minute) }
+  claim are_apart(result)
 
   var gaps = List<Span>(), start: Minute = earliest
   for at, span in @list {
     invariant start == if at == 0 { earliest } else { @list[at - 1].end }
-    invariant every gap in gaps { gap.end <= start }
+    invariant are_apart(gaps) and every gap in gaps { gap.end < start }
     invariant every minute in earliest..start { covers(gaps, minute) != covers(@list, minute) }
 
     if start < span.start { gaps.push(Span { start, end: span.start }) }
