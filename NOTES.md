@@ -17,3 +17,23 @@ Nobody could be asked, so each has the answer that the program gives today.
 5. Even the shortest outage stays visible on its store's strip.
 6. Every outage belongs to exactly one incident, and an incident's outages began together.
 7. Every store has exactly one strip, however they're ordered.
+
+## Other rules
+- Time before the log's first heartbeat and after its last is unknown.
+- Heartbeats outside the period are used too, so an outage that began earlier keeps its true start.
+- A monitor that comes back for less than the interval plus two minutes is still taken to be silent.
+- A heartbeat that was due in the minute just before or after a silence of the monitor doesn't count as missed. After a silence, only whole intervals count.
+- A server is judged in the same way on time when its store was heard, so a store's outage doesn't also show as a failed server.
+- If a store's first missed heartbeat was due in the minute before the monitor fell silent, it isn't cut off in that minute.
+- A server or a listed store that the log never names is silent throughout. To excuse a store that hasn't opened yet, give it a maintenance window.
+- A row with an unlisted store, a third server or a bad time stops the run, with its line number.
+- A time in `--from`, `--until` or a window has to be a whole minute. One that the clocks skip or repeat needs an offset.
+- Opening hours follow the store's wall clock, and a day's hours can be given only once. Hours past midnight belong to the day on which they began.
+- Only a store that's cut off has an outage. Failures of one server are drawn, but aren't grouped into incidents.
+- An outage that outlasts a maintenance window begins when the window ends. A window or a silent monitor in the middle of an outage doesn't split it.
+- An incident's start reads "by" a time if the monitor came back to find its first store cut off. Stores that were found that way at one time are grouped.
+- An incident's length runs from its first cut-off minute in the period to its last. An incident that hit every store is called "Whole chain".
+- The fullest groups of outages are formed first, so a stray failure doesn't split a large incident.
+- The picture numbers the 20 incidents with the most stores, and then the most downtime. The printed report has them all.
+- Closed hours aren't shaded when the period is longer than about 100 days.
+- `--svg` is refused if it names one of the inputs.
