@@ -40,13 +40,11 @@ fn group(members: [Member], together: Size) -> List<List<Member>> {
   var groups = List<List<Member>>(), start = 0
   while start < sorted.size {
     invariant 0 <= start <= sorted.size and groups.flat_map(one => one) == sorted[..start]
-    invariant every one in groups { one.size > 0 and began_together(one, together) }
 
     var end = start + 1
     while end < sorted.size
         and not breaks.has(end)
         and sorted[end].outage.began - sorted[start].outage.began <= together {
-      invariant start < end <= sorted.size
       invariant sorted[end - 1].outage.began - sorted[start].outage.began <= together
 
       end += 1

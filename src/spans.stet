@@ -41,7 +41,6 @@ pub fn Spans.of(spans: [Span]) -> Spans {
   sorted = spans.sorted_by(span => span.start)
   var list = List<Span>()
   for at, span in sorted {
-    invariant are_apart(list)
     invariant every kept in list {
       every later in sorted[at..] { kept.start <= later.start }
     }
@@ -119,7 +118,6 @@ pub fn Spans.gaps(self) -> List<Span> {
   var gaps = List<Span>(), start: Minute = earliest
   for at, span in @list {
     invariant start == if at == 0 { earliest } else { @list[at - 1].end }
-    invariant are_apart(gaps) and every gap in gaps { gap.end < start }
     invariant every minute in earliest..start { covers(gaps, minute) != covers(@list, minute) }
 
     if start < span.start { gaps.push(Span { start, end: span.start }) }

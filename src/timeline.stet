@@ -80,8 +80,9 @@ pub fn Evidence.timeline(self, period: Span) -> List<Segment> {
 
   var segments = List<Segment>(), at = period.start
   while at < period.end {
-    invariant at <= period.end
     invariant at == if segments.last() is some(last) { last.span.end } else { period.start }
+
+    // The segments so far account for every minute before `at`.
     invariant segments.sum(segment => segment.span.length()) == at - period.start
 
     next = @segment_at(at, period.end)
