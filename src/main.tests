@@ -1,5 +1,7 @@
 // These tests run the real main on a simulated machine.
+import random
 import server/scenarios { CommandResult, read_file, run_command, write_file }
+import ./scenes { Scene }
 
 const stores_file = """
   store,region,hours
@@ -117,5 +119,29 @@ test "each mistake has its message and its exit code" with scenarios {
     expect run_command("{usual} --svg x/out.svg").exit_code == 3
     write_file("log.csv", log_of([("Hull,a", "x")]))
     expect run_command(usual) == refusal(1, `log.csv:2: "Hull" isn't a listed store`)
+  })
+}
+
+// Returns the lines of the table whose header starts with `title`, with one space between words.
+fn table_lines(printed: Str, title: Str) -> List<Text> {
+  section = printed.split_text("\n\n").first_where(one => one.starts_with(title)) else return []
+  section.lines()[1..].map(line => line.words().list().join(" "))
+}
+
+test "every store, incident and silence that's printed agrees with the model" (seed: u64)
+    with scenarios {
+  var rng = random.new(seed)
+  scene = Scene.draw(edit rng)
+  log = scene.log_file(edit rng)
+  expected = scene.expected()
+  with_tool(() => {
+    write_file("stores.csv", scenes.stores_file())
+    write_file("windows.csv", scene.maintenance_file())
+    write_file("log.csv", log)
+    files = "log.csv --stores stores.csv --maintenance windows.csv"
+    printed = run_command("{files} {scene.options()}").stdout
+    expect table_lines(printed, "Store").sorted() == expected.rows.map(row => row.line()).sorted()
+    expect table_lines(printed, "Incident") == expected.incidents
+    expect table_lines(printed, "Monitor silent") == expected.silences
   })
 }

@@ -1,11 +1,9 @@
-// Compares whole reports with a model that follows README.md's rules a minute at a time.
+// Compares one store of a report with the model, on faults that shrink to a small example.
 import time
+import ./model { flags, log_minutes }
 import ./picture
 import ./printout
 import ./sketches { span }
-import ./timeline { State }
-
-const log_minutes = 90
 
 type LogMinute = Int where 0 <= it < log_minutes
 type Small = Int where 1 <= it <= 4
@@ -14,67 +12,6 @@ data Fault { victim: Victim, start: LogMinute, length: LogMinute }
 
 fn strikes(faults: [Fault], victims: [Victim], minute: Int) -> Bool {
   faults.any(fault => victims.has(fault.victim) and 0 <= minute - fault.start <= fault.length / 4)
-}
-
-// In the model, a set of minutes is a Bool for each minute of the log.
-fn flags(test: fn(Int) -> Bool) -> List<Bool> { List.filled_by(log_minutes, test) }
-
-// Returns the first minute of the run of equal flags around `minute`, and the one after its last.
-fn run_around(set: [Bool], minute: Int) -> (Int, Int) {
-  var start = minute, end = minute
-  while set.get(start - 1) == set[minute] { start -= 1 }
-  while set.get(end) == set[minute] { end += 1 }
-  (start, end)
-}
-
-fn model_unknown(heard: [Bool], interval: Int) -> List<Bool> {
-  quiet = flags(minute => {
-    (start, end) = run_around(heard, minute)
-    not heard[minute] and (start == 0 or end == log_minutes or end - start >= interval)
-  })
-
-  flags(minute => {
-    (start, end) = run_around(quiet, minute)
-    quiet[minute] or end - start < interval + 2
-  })
-}
-
-fn model_silent(beats: [Bool], excused: [Bool], cadence: Cadence) -> List<Bool> {
-  overdue = flags(minute => not beats[max(0, minute - cadence.interval + 1)..minute + 1].has(true))
-  judged = flags(minute => [-1, 0, 1].all(step => excused.get(minute + step) == false))
-  flags(minute => {
-    (start, end) = run_around(overdue, minute)
-    var missed = 0, waited = cadence.interval - 1
-    for at in start..end {
-      waited = if judged[at] { waited + 1 } else { 0 }
-      if waited == cadence.interval {
-        missed += 1
-        waited = 0
-      }
-    }
-
-    is_at_edge =
-      minute == start and start > 0 and not excused[minute] and excused.get(minute + 1) != false
-    not beats.has(true) or (overdue[minute] and missed >= cadence.misses and not is_at_edge)
-  })
-}
-
-fn model_states(
-  a: [Bool],
-  b: [Bool],
-  heard: [Bool],
-  planned: [Bool],
-  cadence: Cadence,
-) -> List<State> {
-  unknown = model_unknown(heard, cadence.interval)
-  cut_off = model_silent(flags(minute => a[minute] or b[minute]), unknown, cadence)
-  unheard = flags(minute => unknown[minute] or cut_off[minute])
-  (a_silent, b_silent) = (model_silent(a, unheard, cadence), model_silent(b, unheard, cadence))
-  List.filled_by(log_minutes, minute => {
-    if unknown[minute] { return State.unknown }
-    if not (cut_off[minute] or a_silent[minute] or b_silent[minute]) { return :healthy }
-    if planned[minute] { :maintenance } else if cut_off[minute] { :cut_off } else { :one_server }
-  })
 }
 
 test "a report agrees with the model" (
@@ -124,7 +61,8 @@ test "a report agrees with the model" (
 
   found = Report.of(stores, log.finish(), settings)
 
-  expected = model_states(a, b, flags(m => a[m] or b[m] or other[m] or own[m]), planned, cadence)
+  unknown = model.unknown(flags(m => a[m] or b[m] or other[m] or own[m]), interval)
+  expected = model.store(a, b, unknown, planned, cadence).states
   store = found.stores[0]
   expect store.timeline.flat_map(segment => List.filled(segment.span.length(), segment.state))
     == expected[from..]

@@ -1,0 +1,118 @@
+// Follows the rules of README.md and NOTES.md a minute at a time. It shares no code with the
+// program.
+import ./silences { Cadence }
+import ./timeline { State }
+
+pub const log_minutes = 90
+
+// In the model, a set of minutes is a Bool for each minute of the log.
+pub fn flags(test: fn(Int) -> Bool) -> List<Bool> { List.filled_by(log_minutes, test) }
+
+// Returns the first minute of the run of equal flags around `minute`, and the one after its last.
+fn run_around(set: [Bool], minute: Int) -> (Int, Int) {
+  var start = minute, end = minute
+  while set.get(start - 1) == set[minute] { start -= 1 }
+  while set.get(end) == set[minute] { end += 1 }
+  (start, end)
+}
+
+pub fn unknown(heard: [Bool], interval: Int) -> List<Bool> {
+  quiet = flags(minute => {
+    (start, end) = run_around(heard, minute)
+    not heard[minute] and (start == 0 or end == log_minutes or end - start >= interval)
+  })
+
+  flags(minute => {
+    (start, end) = run_around(quiet, minute)
+    quiet[minute] or end - start < interval + 2
+  })
+}
+
+fn silent(beats: [Bool], excused: [Bool], cadence: Cadence) -> List<Bool> {
+  overdue = flags(minute => not beats[max(0, minute - cadence.interval + 1)..minute + 1].has(true))
+  judged = flags(minute => [-1, 0, 1].all(step => excused.get(minute + step) == false))
+  flags(minute => {
+    (start, end) = run_around(overdue, minute)
+    var missed = 0, waited = cadence.interval - 1
+    for at in start..end {
+      waited = if judged[at] { waited + 1 } else { 0 }
+      if waited == cadence.interval {
+        missed += 1
+        waited = 0
+      }
+    }
+
+    is_at_edge =
+      minute == start and start > 0 and not excused[minute] and excused.get(minute + 1) != false
+    not beats.has(true) or (overdue[minute] and missed >= cadence.misses and not is_at_edge)
+  })
+}
+
+// `is_silent` is about the whole store, and stays true through maintenance and unknown time.
+pub data Store { states: List<State>, is_silent: List<Bool> }
+
+pub fn store(a: [Bool], b: [Bool], is_unknown: [Bool], planned: [Bool], cadence: Cadence) -> Store {
+  cut_off = silent(flags(minute => a[minute] or b[minute]), is_unknown, cadence)
+  unheard = flags(minute => is_unknown[minute] or cut_off[minute])
+  (a_silent, b_silent) = (silent(a, unheard, cadence), silent(b, unheard, cadence))
+  states = List.filled_by(log_minutes, minute => {
+    if is_unknown[minute] { return State.unknown }
+    if not (cut_off[minute] or a_silent[minute] or b_silent[minute]) { return :healthy }
+    if planned[minute] { :maintenance } else if cut_off[minute] { :cut_off } else { :one_server }
+  })
+
+  Store { states, is_silent: cut_off }
+}
+
+// `minutes` has those that are cut off in the period.
+pub data Outage { store: Int, began: Int, is_by: Bool, minutes: List<Int> }
+
+pub fn Store.outages(self, position: Int, from: Int, until: Int) -> List<Outage> {
+  var found = List<Outage>(), cut_off = List<Int>()
+  for minute in 0..=log_minutes {
+    if @states.get(minute) == :cut_off { cut_off.push(minute) }
+    if @is_silent.get(minute) == true { continue }
+    minutes = cut_off.filter(one => from <= one < until)
+    if not minutes.is_empty() {
+      began = cut_off[0]
+      is_by = began == 0 or @states[began - 1] == :unknown
+      found.push(Outage { store: position, began, is_by, minutes })
+    }
+
+    cut_off.clear()
+  }
+
+  found
+}
+
+// Takes the fullest window of outages until none is left. Of two as full, it takes the earlier.
+pub fn incidents(outages: [Outage], together: Int) -> List<List<Outage>> {
+  var left = outages.sorted_by(one => one.began), groups = List<List<Outage>>()
+  while not left.is_empty() {
+    var fullest = List<Outage>()
+    for first in left {
+      window = left.filter(one => 0 <= one.began - first.began <= together)
+      if window.size > fullest.size { fullest = window }
+    }
+
+    left.retain(one => not fullest.has(one))
+    groups.push(fullest)
+  }
+
+  groups.sorted_by(group => group[0].began)
+}
+
+// Each list has the region of every store that it's about.
+pub fn reach(hit: [Text], chain: [Text]) -> Text {
+  if hit.size == 1 { return "Single store" }
+  if hit.size == chain.size { return "Whole chain" }
+
+  var regions = chain.sorted().filter(region => {
+    hit.count(one => one == region) * 2 >= max(4, chain.count(one => one == region))
+  })
+
+  regions.dedup()
+  if regions.is_empty() { return "Scattered stores" }
+  elsewhere = hit.count(region => not regions.has(region))
+  "Regional: {regions.join(", ")}" + if elsewhere > 0 { ", and {elsewhere} elsewhere" } else { "" }
+}

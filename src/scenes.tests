@@ -1,0 +1,209 @@
+// Invents a night in a small chain, and gives its files and what the model expects of them.
+//
+// The log begins at 00:20 UTC on a Sunday when London's clocks change, which they do at its 40th
+// minute.
+import random
+import ./model { flags, log_minutes }
+import ./silences { Cadence }
+import ./timeline { State }
+
+table Shop | region: Str | hours: Str                         | zone: Str {
+  ayr      | "North"     | "Sun 00:30-01:30 02:10-02:40"      | ""
+  rye      | "South"     | "Sun 06:15-07:20"                  | "Asia/Kathmandu"
+  oban     | "North"     | "24/7"                             | ""
+  deal     | "South"     | "Sat 22:00-00:50; Sun 01:10-09:00" | "UTC"
+  wick     | "North"     | "24/7"                             | ""
+}
+
+pub type Scene {
+  is_spring: Bool,
+  cadence: Cadence,
+  together: Int?,
+  pub readonly from: Int,
+  pub readonly until: Int,
+  beats: List<List<Bool>>,  // Two lists for each shop, one for each of its servers.
+  monitor_beats: List<Bool>,
+  windows: List<Stretch>,
+}
+
+// `stores` is written as in the maintenance file.
+data Stretch { stores: Text, start: Int, end: Int }
+
+fn Stretch.has(self, minute: Int) -> Bool { @start <= minute < @end }
+
+fn Stretch.reaches(self, shop: Shop) -> Bool {
+  @stores == "*" or @stores == shop.name or @stores == "region:{shop.region}"
+}
+
+fn stretches(edit rng: random.Rng, most: Int, longest: Int) -> List<Stretch> {
+  var drawn = List<Stretch>()
+  for _ in 0..rng.between(0, most) {
+    shop = Shop.all[rng.below(Shop.all.size)]
+    choices: List<Text> = [shop.name, shop.name, "region:{shop.region}", "*"]
+    stores = choices[rng.below(choices.size)]
+    start = rng.below(log_minutes)
+    drawn.push(Stretch { stores, start, end: start + rng.between(1, longest) })
+  }
+
+  drawn
+}
+
+pub fn Scene.draw(edit rng: random.Rng) -> Scene {
+  interval = rng.between(1, 3)
+  crashes = stretches(edit rng, 3, 12)
+  cuts = stretches(edit rng, 8, 30)
+  is_listening = flags(minute => not crashes.any(crash => crash.has(minute)))
+  var beats = List<List<Bool>>()
+  for shop in Shop.all {
+    for _server in 0..2 {
+      faults = cuts.filter(cut => cut.reaches(shop)) + stretches(edit rng, 1, 30)
+      phase = rng.below(interval)
+      beats.push(flags(minute => {
+        minute % interval == phase and is_listening[minute] and not faults.any(f => f.has(minute))
+      }))
+    }
+  }
+
+  Scene {
+    is_spring: rng.chance(0.5),
+    cadence: Cadence { interval, misses: rng.between(1, 3) },
+    together: if rng.chance(0.5) { rng.below(12) } else { none },
+    from: max(0, rng.between(-20, 44)),
+    until: min(log_minutes, rng.between(45, log_minutes + 20)),
+    beats,
+    monitor_beats: if rng.chance(0.5) { is_listening } else { flags(_ => false) },
+    windows: stretches(edit rng, 5, 15),
+  }
+}
+
+// Minutes since midnight, on the clocks of a zone.
+fn Scene.clock(self, minute: Int, zone: Str) -> Int {
+  20 + minute + match zone {
+    "UTC" => 0
+    "Asia/Kathmandu" => 5 * 60 + 45
+    else => if (minute >= 40) == @is_spring { 60 } else { 0 }
+  }
+}
+
+fn Scene.time(self, minute: Int, zone: Str = "") -> Text {
+  clock = @clock(minute, zone)
+  date = if @is_spring { "2027-03-28" } else { "2027-10-31" }
+  "{date} {(clock / 60).zero_pad(2)}:{(clock % 60).zero_pad(2)}"
+}
+
+fn Scene.stamp(self, minute: Int) -> Text { @time(minute, "UTC").replace(" ", "T") }
+
+fn Scene.is_open(self, shop: Shop, minute: Int) -> Bool {
+  clock = @clock(minute, shop.zone)
+  shown = clock / 60 * 100 + clock % 60
+  match shop {
+    :ayr => 30 <= shown < 130 or 210 <= shown < 240
+    :rye => 615 <= shown < 720
+    :deal => shown < 50 or 110 <= shown
+    :oban | :wick => true
+  }
+}
+
+pub fn Scene.options(self) -> Text {
+  "--from {@stamp(@from)}Z --until {@stamp(@until)}Z --zone Europe/London"
+    + " --interval {@cadence.interval} --misses {@cadence.misses}"
+    + if @together is some(minutes) { " --together {minutes}" } else { "" }
+}
+
+pub fn stores_file() -> Text {
+  "store,region,hours,zone\n"
+    + Shop.all.map(shop => "{shop.name},{shop.region},{shop.hours},{shop.zone}\n").join("")
+}
+
+pub fn Scene.maintenance_file(self) -> Text {
+  "stores,from,until\n"
+    + @windows.map(one => "{one.stores},{@stamp(one.start)}Z,{@stamp(one.end)}Z\n").join("")
+}
+
+pub fn Scene.log_file(self, edit rng: random.Rng) -> Text {
+  var lines = List<Text>()
+  for minute in 0..log_minutes {
+    time = "{@stamp(minute)}:{rng.below(60).zero_pad(2)}Z"
+    if @monitor_beats[minute] { lines.push("{time},monitor,\n") }
+    for server, beats in @beats {
+      if beats[minute] {
+        lines.push("{time},{Shop.all[server / 2].name},till-{server % 2}\n")
+      }
+    }
+  }
+
+  if rng.chance(0.5) { rng.shuffle(edit lines) }
+  "time,store,server\n" + lines.join("")
+}
+
+// What a store's row should show. `states` and `is_open` have an item for each minute of the
+// period.
+pub data Row { name: Text, region: Text, states: List<State>, is_open: List<Bool> }
+
+// Lines have one space between their words, and rows are in the order of the stores file.
+pub data Expected { rows: List<Row>, incidents: List<Text>, silences: List<Text> }
+
+pub fn Scene.expected(self) -> Expected {
+  heard = flags(minute => @monitor_beats[minute] or @beats.any(beats => beats[minute]))
+  unknown = model.unknown(heard, @cadence.interval)
+  var rows = List<Row>(), outages = List<model.Outage>()
+  for at, shop in Shop.all {
+    planned = flags(minute => @windows.any(window => window.reaches(shop) and window.has(minute)))
+    store = model.store(@beats[2 * at], @beats[2 * at + 1], unknown, planned, @cadence)
+    outages.append(store.outages(at, @from, @until))
+    rows.push(Row {
+      name: shop.name,
+      region: shop.region,
+      states: store.states[@from..@until],
+      is_open: flags(minute => @is_open(shop, minute))[@from..@until],
+    })
+  }
+
+  groups = model.incidents(outages, @together else (@cadence.interval + 2))
+  var silences = List<Text>(), start = @from
+  for run in unknown[@from..@until].chunks_by(is_unknown => is_unknown) {
+    if run[0] { silences.push("{@time(start)} {length(run.size)}") }
+    start += run.size
+  }
+
+  incidents = List.filled_by(groups.size, at => "{at + 1} {@describe(groups[at])}")
+  Expected { rows, incidents, silences }
+}
+
+fn Scene.describe(self, group: [model.Outage]) -> Text {
+  began = (if group[0].is_by { "by " } else { "" }) + @time(group[0].began)
+  minutes = group.flat_map(outage => outage.minutes).sorted()
+  down = group.sum(outage => outage.minutes.count(one => @is_open(Shop.all[outage.store], one)))
+  hit = Shop.all.filter(shop => group.any(outage => outage.store == Int(shop)))
+  reach = model.reach(regions_of(hit), regions_of(Shop.all))
+  names = hit.map(shop => shop.name).join(", ")
+  "{began} {length(minutes[minutes.size - 1] + 1 - minutes[0])} {down} {reach} {names}"
+}
+
+fn regions_of(shops: [Shop]) -> List<Text> { shops.map(shop => "{shop.region}") }
+
+fn length(minutes: Int) -> Text {
+  if minutes < 60 { "{minutes}m" } else { "{minutes / 60}h {minutes % 60}m" }
+}
+
+fn Row.open_minutes(self, states: [State]) -> Int {
+  var total = 0
+  for at, state in @states {
+    if @is_open[at] and states.has(state) { total += 1 }
+  }
+
+  total
+}
+
+pub fn Row.availability(self) -> Text {
+  counted = @open_minutes([:healthy, :one_server, :cut_off])
+  if counted == 0 { return "n/a" }
+  digits = (@open_minutes([:healthy, :one_server]) * 10_000 / counted).zero_pad(3)
+  "{digits[..digits.size - 2]}.{digits[digits.size - 2..]}%"
+}
+
+pub fn Row.line(self) -> Text {
+  minutes = State.all.map(state => "{@states.count(one => one == state)}").join(" ")
+  (up, down) = (@open_minutes([:healthy, :one_server]), @open_minutes([:cut_off]))
+  "{@name} {@region} {minutes} {up} {down} {@availability()}"
+}
