@@ -2,6 +2,8 @@
 import random
 import server/scenarios { CommandResult, read_file, run_command, write_file }
 import ./scenes { Scene }
+import ./timeline { State }
+import ./viewer
 
 const stores_file = """
   store,region,hours
@@ -128,20 +130,67 @@ fn table_lines(printed: Str, title: Str) -> List<Text> {
   section.lines()[1..].map(line => line.words().list().join(" "))
 }
 
-test "every store, incident and silence that's printed agrees with the model" (seed: u64)
-    with scenarios {
+// Runs the tool on a scene, and passes on what the model expects, what's printed and the picture.
+fn with_scene(seed: u64, compare: fn(scenes.Expected, Str, Str)) {
   var rng = random.new(seed)
   scene = Scene.draw(edit rng)
   log = scene.log_file(edit rng)
-  expected = scene.expected()
   with_tool(() => {
     write_file("stores.csv", scenes.stores_file())
     write_file("windows.csv", scene.maintenance_file())
     write_file("log.csv", log)
-    files = "log.csv --stores stores.csv --maintenance windows.csv"
+    files = "log.csv --stores stores.csv --maintenance windows.csv --svg out.svg"
     printed = run_command("{files} {scene.options()}").stdout
+    compare(scene.expected(), printed, read_file("out.svg") else panic("it wasn't saved"))
+  })
+}
+
+test "every store, incident and silence that's printed agrees with the model" (seed: u64)
+    with scenarios {
+  with_scene(seed, (expected, printed, _) => {
     expect table_lines(printed, "Store").sorted() == expected.rows.map(row => row.line()).sorted()
     expect table_lines(printed, "Incident") == expected.incidents
     expect table_lines(printed, "Monitor silent") == expected.silences
+  })
+}
+
+table legend_for(state: State, is_open: Bool) -> Str {
+  :healthy     | true  => "Healthy"
+  :healthy     | false => "Healthy, closed"
+  :cut_off     | true  => "Cut off"
+  :cut_off     | false => "Cut off, closed"
+  :one_server  | _     => "One server"
+  :maintenance | _     => "Maintenance"
+  :unknown     | _     => "Unknown"
+}
+
+test "the picture shows each minute in the color of the model's state" (seed: u64) with scenarios {
+  with_scene(seed, (expected, printed, svg) => {
+    seen = viewer.look_at(svg)
+    expect seen.strips.map(strip => strip.labels[0])
+      == table_lines(printed, "Store").map(line => "{line.cut(' ').0}")
+    for row in expected.rows {
+      strip =
+        seen.strips.first_where(one => one.labels[0] == row.name) else panic("it has no strip")
+      expect strip.labels[..3] == [row.name, row.region, row.availability()]
+      for at, state in row.states {
+        x = seen.middle_of(at, row.states.size)
+        expect seen.legend_at(strip, x) == legend_for(state, row.is_open[at])
+        expect (seen.legend_at(seen.monitor, x) == "Unknown") == (state == :unknown)
+      }
+    }
+  })
+}
+
+test "three minutes of a year can be seen, with maintenance and a silent monitor beside them"
+    with scenarios {
+  with_tool(() => {
+    year = "--from 2026-07-05 --until 2027-07-05"
+    _ = run_command("log.csv --stores stores.csv --maintenance windows.csv {year} --svg out.svg")
+    seen = viewer.look_at(read_file("out.svg") else panic("it wasn't saved"))
+    rye = seen.strips.first_where(strip => strip.labels[0] == "Rye") else panic("it has no strip")
+    x = seen.middle_of(183 * 1440 + 620, 365 * 1440)
+    expect [-1, 0, 1, 2, 3].map(step => seen.legend_at(rye, x + step))
+      == ["Unknown", "Cut off", "Cut off", "Cut off", "Unknown"]
   })
 }
