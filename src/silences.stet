@@ -2,7 +2,9 @@
 //
 // Each level is judged only on time when the level above it was heard. So a silent monitor isn't
 // blamed on the stores, and a store that's cut off isn't blamed on one of its servers.
-import ./spans { Minute, Span, Spans, covers, earliest, latest }
+part proofs/silences
+
+import ./spans { Minute, Span, Spans, are_apart, avoids, covers, earliest, latest }
 
 // The upper limit is only there to keep the arithmetic in range.
 pub type Positive = Int where 1 <= it <= 1_000_000_000
@@ -24,6 +26,28 @@ pub data Servers { a: Spans, b: Spans }
 // These may overlap: a store that's cut off stays so through a silence of the monitor.
 pub data Silences { cut_off: Spans, either_server: Spans }
 
+// Whether `minute` is part of a whole interval in which nobody was heard.
+pub spec fn is_quiet(heard: [Span], interval: Int, minute: Int) -> Bool {
+  any quiet: Span {
+    quiet.start <= minute < quiet.end
+      and quiet.end - quiet.start >= interval
+      and avoids(heard, quiet)
+  }
+}
+
+// Whether `minute` is quiet, or there are quiet minutes on both sides of it with fewer than the
+// interval plus two minutes between them.
+pub spec fn is_monitor_silent(heard: [Span], interval: Int, minute: Int) -> Bool {
+  any before: Minute {
+    any after: Minute {
+      before <= minute <= after
+        and after - before - 1 < interval + 2
+        and is_quiet(heard, interval, before)
+        and is_quiet(heard, interval, after)
+    }
+  }
+}
+
 // Returns when the monitor wasn't listening, given the minutes in which it heard from anyone.
 pub fn of_monitor(heard: Spans, interval: Positive) -> Spans {
   // A whole interval without a heartbeat is always a silence, from its first minute to its last.
@@ -33,13 +57,61 @@ pub fn of_monitor(heard: Spans, interval: Positive) -> Spans {
     }
   }
 
-  gaps = heard.gaps().filter(gap => gap.length() >= interval)
+  // No other time is, apart from the monitor's brief returns.
+  claim every minute: Int {
+    covers(result.list, minute) == is_monitor_silent(heard.list, interval, minute)
+  }
+
+  gaps = quiet_gaps(heard, interval)
+  prove every minute: Minute {
+    if covers(gaps, minute) { is_monitor_silent(heard.list, interval, minute) }
+  } by {
+    between_quiet_minutes(heard.list, interval, minute, minute)
+  }
+
+  prove every at in 1..gaps.size {
+    if gaps[at].start - gaps[at - 1].end < interval + 2 {
+      every minute in gaps[at - 1].end..gaps[at].start {
+        is_monitor_silent(heard.list, interval, minute)
+      }
+    }
+  } by {
+    prove covers(gaps, gaps[at - 1].end - 1) and covers(gaps, gaps[at].start)
+    between_quiet_minutes(heard.list, interval, gaps[at - 1].end - 1, gaps[at].start)
+  }
+
   Spans.of(gaps + brief_returns(gaps, interval))
+}
+
+fn quiet_gaps(heard: Spans, interval: Positive) -> List<Span> {
+  claim are_apart(result)
+  claim every minute: Int {
+    covers(result, minute) == is_quiet(heard.list, interval, minute)
+  }
+
+  gaps = heard.gaps()
+  prove every quiet: Span {
+    if avoids(heard.list, quiet) {
+      any gap in gaps { gap.start <= quiet.start and quiet.end <= gap.end }
+    }
+  } by {
+    spans.lies_in_one(gaps, quiet)
+  }
+
+  gaps.filter(gap => gap.length() >= interval)
 }
 
 // A monitor that keeps crashing hears a few heartbeats each time it starts. That says nothing about
 // the other servers, unless it listens for a whole interval between two partial minutes.
 fn brief_returns(gaps: [Span], interval: Positive) -> List<Span> {
+  proved require are_apart(gaps)
+  claim every minute: Int {
+    covers(result, minute) == any at in 1..gaps.size {
+      gaps[at - 1].end <= minute < gaps[at].start
+        and gaps[at].start - gaps[at - 1].end < interval + 2
+    }
+  }
+
   var brief = List<Span>()
   for at in 1..gaps.size {
     between = Span { start: gaps[at - 1].end, end: gaps[at].start }

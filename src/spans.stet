@@ -1,4 +1,5 @@
 // Stretches of time in whole minutes, and sets of them.
+part proofs/spans
 
 // Minutes since 1970 in UTC. The range reaches well past both ends of the calendar.
 pub type Minute = Int where earliest <= it <= latest
@@ -24,7 +25,11 @@ pub spec fn covers(spans: [Span], minute: Int) -> Bool {
   any span in spans { span.start <= minute < span.end }
 }
 
-spec fn are_apart(spans: [Span]) -> Bool {
+pub spec fn avoids(spans: [Span], stretch: Span) -> Bool {
+  every minute in stretch.start..stretch.end { not covers(spans, minute) }
+}
+
+pub spec fn are_apart(spans: [Span]) -> Bool {
   every i in 0..spans.size {
     every j in i + 1..spans.size { spans[i].end < spans[j].start }
   }
