@@ -4,7 +4,9 @@
 // blamed on the stores, and a store that's cut off isn't blamed on one of its servers.
 part proofs/silences
 
-import ./spans { Minute, Span, Spans, are_apart, avoids, covers, earliest, latest }
+import ./spans {
+  Minute, Span, Spans, are_apart, avoids, count_minutes, covers, earliest, includes, latest,
+}
 
 // The upper limit is only there to keep the arithmetic in range.
 pub type Positive = Int where 1 <= it <= 1_000_000_000
@@ -16,6 +18,7 @@ pub data Cadence { interval: Positive, misses: Positive }
 // Returns the minutes that a heartbeat vouches for, which last until the next one is due.
 pub fn Cadence.vouched_by(self, heartbeat: Minute) -> Span {
   claim result.start <= heartbeat < result.end
+  claim result.start == heartbeat and result.length() == @interval
 
   Span { start: heartbeat, end: heartbeat + @interval }
 }
@@ -121,6 +124,72 @@ fn brief_returns(gaps: [Span], interval: Positive) -> List<Span> {
   brief
 }
 
+// Whether a minute is neither excused nor next to one that is.
+pub spec fn is_judged(excused: [Span], minute: Int) -> Bool {
+  earliest < minute < latest - 1
+    and not (covers(excused, minute - 1) or covers(excused, minute) or covers(excused, minute + 1))
+}
+
+// Returns where the run of judged minutes before `minute` begins, looking back as far as `start`.
+spec fn judged_since(excused: [Span], start: Int, minute: Int) -> Int {
+  claim if start <= minute { start <= result <= minute }
+  claim result <= start or not is_judged(excused, result - 1)
+  claim every one in result..minute { is_judged(excused, one) }
+  decreases minute - start
+
+  if minute > start and is_judged(excused, minute - 1) {
+    judged_since(excused, start, minute - 1)
+  } else {
+    minute
+  }
+}
+
+// Whether a heartbeat counts as missed in `minute`, if they've been overdue since `start`.
+spec fn is_missed(excused: [Span], interval: Positive, start: Int, minute: Int) -> Bool {
+  since = judged_since(excused, start, minute)
+  waited = if since == start { minute - since } else { minute - since + 1 }
+  is_judged(excused, minute) and waited % interval == 0
+}
+
+spec fn count_missed(excused: [Span], interval: Positive, gap: Span) -> Int {
+  count_minutes(gap.start, gap.end, minute => is_missed(excused, interval, gap.start, minute))
+}
+
+// Whether `gap` runs from one vouched minute to the next.
+spec fn is_gap(vouched: [Span], gap: Span) -> Bool {
+  avoids(vouched, gap)
+    and (gap.start == earliest or covers(vouched, gap.start - 1))
+    and (gap.end == latest or covers(vouched, gap.end))
+}
+
+// Whether `minute` is in the gap, and enough of the gap's heartbeats were missed. Its first minute
+// is let off if excused time begins in the next.
+spec fn is_silenced_by(gap: Span, excused: [Span], cadence: Cadence, minute: Int) -> Bool {
+  gap.start <= minute < gap.end
+    and count_missed(excused, cadence.interval, gap) >= cadence.misses
+    and not (minute == gap.start and covers(excused, minute + 1) and not covers(excused, minute))
+}
+
+// README.md's rule for a server or a store. One that was never heard is silent throughout.
+pub spec fn is_silent(vouched: [Span], excused: [Span], cadence: Cadence, minute: Int) -> Bool {
+  vouched.size == 0 or any gap: Span {
+    is_gap(vouched, gap) and is_silenced_by(gap, excused, cadence, minute)
+  }
+}
+
+// Whether a sender is overdue all through `stretch`, which is long enough for every miss that's
+// allowed, and has no excused time in it or next to it.
+pub spec fn is_long_absence(
+  stretch: Span,
+  vouched: [Span],
+  excused: [Span],
+  cadence: Cadence,
+) -> Bool {
+  stretch.end - stretch.start >= cadence.misses * cadence.interval
+    and avoids(vouched, stretch)
+    and every minute in stretch.start..stretch.end { is_judged(excused, minute) }
+}
+
 pub fn of_store(servers: Servers, monitor_silent: Spans, cadence: Cadence) -> Silences {
   // A store is never cut off while a heartbeat from either server vouches for it.
   claim every minute: Int {
@@ -129,8 +198,48 @@ pub fn of_store(servers: Servers, monitor_silent: Spans, cadence: Cadence) -> Si
     }
   }
 
-  cut_off = find(servers.a.union(servers.b), monitor_silent, cadence)
+  // However heartbeats are counted, a long absence is never hidden.
+  claim every stretch: Span {
+    if is_long_absence(stretch, servers.a.list + servers.b.list, monitor_silent.list, cadence) {
+      includes(result.cut_off.list, stretch)
+    }
+  }
+
+  claim every stretch: Span {
+    unheard = result.cut_off.list + monitor_silent.list
+    if is_long_absence(stretch, servers.a.list, unheard, cadence)
+        or is_long_absence(stretch, servers.b.list, unheard, cadence) {
+      includes(result.either_server.list, stretch)
+    }
+  }
+
+  // A store is cut off exactly when its servers are silent as a pair.
+  claim every minute in earliest..latest {
+    covers(result.cut_off.list, minute)
+      == is_silent(servers.a.list + servers.b.list, monitor_silent.list, cadence, minute)
+  }
+
+  // Each server is judged by the same rule, on the time when its store was heard.
+  claim every minute in earliest..latest {
+    unheard = result.cut_off.list + monitor_silent.list
+    covers(result.either_server.list, minute)
+      == (is_silent(servers.a.list, unheard, cadence, minute)
+        or is_silent(servers.b.list, unheard, cadence, minute))
+  }
+
+  either = servers.a.union(servers.b)
+  cut_off = find(either, monitor_silent, cadence)
   store_unheard = cut_off.union(monitor_silent)
+  spec unheard = cut_off.list + monitor_silent.list
+  proof only_minutes_matter(
+    either.list,
+    servers.a.list + servers.b.list,
+    monitor_silent.list,
+    monitor_silent.list,
+    cadence,
+  )
+  proof only_minutes_matter(servers.a.list, servers.a.list, store_unheard.list, unheard, cadence)
+  proof only_minutes_matter(servers.b.list, servers.b.list, store_unheard.list, unheard, cadence)
   a_silent = find(servers.a, store_unheard, cadence)
   b_silent = find(servers.b, store_unheard, cadence)
   Silences { cut_off, either_server: a_silent.union(b_silent) }
@@ -143,11 +252,30 @@ fn find(vouched: Spans, excused: Spans, cadence: Cadence) -> Spans {
     not (covers(vouched.list, minute) and covers(result.list, minute))
   }
 
+  claim every minute in earliest..latest {
+    covers(result.list, minute) == is_silent(vouched.list, excused.list, cadence, minute)
+  }
+
+  claim every stretch: Span {
+    if is_long_absence(stretch, vouched.list, excused.list, cadence) {
+      includes(result.list, stretch)
+    }
+  }
+
   if vouched.list.is_empty() { return Spans.of([spans.all_time]) }
 
   judged = clear_of(excused)
   var silences = List<Span>()
-  for gap in vouched.gaps() {
+  gaps = vouched.gaps()
+  proof gaps_are_listed(vouched.list, gaps)
+  proof long_absences_are_silent(vouched.list, gaps, excused.list, cadence)
+  for at, gap in gaps {
+    invariant every minute: Int {
+      covers(silences, minute)
+        == any done in gaps[..at] { is_silenced_by(done, excused.list, cadence, minute) }
+    }
+
+    proof parts_count_missed(gap, judged.within(gap), excused.list, cadence.interval)
     if missed_in(gap, judged, cadence.interval) < cadence.misses { continue }
 
     // A heartbeat that was due in the minute before excused time may have been lost to it.
@@ -162,7 +290,20 @@ fn find(vouched: Spans, excused: Spans, cadence: Cadence) -> Spans {
 // Returns the minutes that are neither in `excused` nor next to it. A silence seldom begins or ends
 // on the minute, so it has usually taken part of its neighbors.
 fn clear_of(excused: Spans) -> Spans {
-  Spans.of(excused.gaps().filter_map(gap => {
+  claim every minute: Int {
+    covers(result.list, minute) == is_judged(excused.list, minute)
+  }
+
+  gaps = excused.gaps()
+  prove every minute: Minute {
+    if is_judged(excused.list, minute) {
+      any gap in gaps { gap.start < minute < gap.end - 1 }
+    }
+  } by {
+    spans.lies_in_one(gaps, Span { start: minute - 1, end: minute + 2 })
+  }
+
+  Spans.of(gaps.filter_map(gap => {
     if gap.length() > 2 { Span { start: gap.start + 1, end: gap.end - 1 } } else { none }
   }))
 }
@@ -170,6 +311,8 @@ fn clear_of(excused: Spans) -> Spans {
 // Counts the heartbeats that were surely due in the judged parts of a gap. One is due as the gap
 // begins. After excused time the server's rhythm isn't known, so only whole intervals count.
 fn missed_in(gap: Span, judged: Spans, interval: Positive) -> Int {
+  claim result == judged.within(gap).sum(part => missed_in_part(part, gap, interval))
+
   judged.within(gap).sum(part => {
     if part.start == gap.start {
       part.length().ceil_div(interval)

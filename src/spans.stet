@@ -25,6 +25,10 @@ pub spec fn covers(spans: [Span], minute: Int) -> Bool {
   any span in spans { span.start <= minute < span.end }
 }
 
+pub spec fn includes(spans: [Span], stretch: Span) -> Bool {
+  every minute in stretch.start..stretch.end { covers(spans, minute) }
+}
+
 pub spec fn avoids(spans: [Span], stretch: Span) -> Bool {
   every minute in stretch.start..stretch.end { not covers(spans, minute) }
 }
@@ -33,6 +37,10 @@ pub spec fn are_apart(spans: [Span]) -> Bool {
   every i in 0..spans.size {
     every j in i + 1..spans.size { spans[i].end < spans[j].start }
   }
+}
+
+pub spec fn count_minutes(start: Int, end: Int, is_counted: fn(Int) -> Bool) -> Int {
+  range_list(start, end).count(is_counted)
 }
 
 // A set of minutes, kept as spans that are in order and don't touch.
@@ -106,8 +114,20 @@ fn Spans.count_ended_by(self, minute: Minute) -> Size {
 
 // Returns the parts of the set that are inside `window`, in order.
 pub fn Spans.within(self, window: Span) -> List<Span> {
+  claim are_apart(result)
+  claim every minute: Int {
+    covers(result, minute) == (covers(@list, minute) and window.start <= minute < window.end)
+  }
+
   var parts = List<Span>()
-  for span in @list[@count_ended_by(window.start)..] {
+  rest = @list[@count_ended_by(window.start)..]
+  for at, span in rest {
+    invariant parts.size == at
+    invariant every i in 0..at {
+      parts[i].start == max(rest[i].start, window.start)
+        and parts[i].end == min(rest[i].end, window.end)
+    }
+
     part = span.clip(window) else break
     parts.push(part)
   }
