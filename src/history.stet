@@ -1,8 +1,8 @@
 // What happened to one store during the reporting period.
 import ./chain { Store }
 import ./silences { Cadence, Servers }
-import ./spans { Minute, Span, Spans, covers }
-import ./timeline { Evidence, Segment, State }
+import ./spans { Minute, Span, Spans, count_minutes, covers }
+import ./timeline { Evidence, Segment, State, is_timeline_of, length_where }
 import ./uptime { Uptime, minutes_in }
 
 // One silence of a whole store. Maintenance or a silent monitor in the middle doesn't split it.
@@ -14,6 +14,43 @@ pub data Outage {
 }
 
 pub data History { name: Text, region: Text, timeline: List<Segment>, outages: List<Outage> }
+
+// Whether the timeline and the figures are what the evidence says of each minute of the period.
+pub spec fn History.follows(self, evidence: Evidence, period: Span) -> Bool {
+  Span { start, end } = period
+  is_timeline_of(@timeline, evidence, period)
+    and length_where(@timeline, uptime.is_up)
+      == count_minutes(start, end, minute => evidence.is_up_at(minute))
+    and length_where(@timeline, uptime.is_down)
+      == count_minutes(start, end, minute => evidence.is_down_at(minute))
+    and every state: State {
+      length_where(@timeline, segment => segment.state == state)
+        == count_minutes(start, end, minute => evidence.state_at(minute) == state)
+    }
+}
+
+pub fn evidence_for(
+  store: Store,
+  servers: Servers,
+  monitor_silent: Frozen<Spans>,
+  cadence: Cadence,
+  period: Span,
+) -> Evidence {
+  claim result.monitor_silent == monitor_silent
+  claim result.silences == silences.of_store(servers, monitor_silent, cadence)
+  claim every minute: Int {
+    covers(result.maintenance.list, minute) == covers(store.maintenance, minute)
+  }
+
+  claim result.open == store.hours.during(period, store.clocks)
+
+  Evidence {
+    monitor_silent,
+    silences: silences.of_store(servers, monitor_silent, cadence),
+    maintenance: Spans.of(store.maintenance),
+    open: store.hours.during(period, store.clocks),
+  }
+}
 
 pub fn History.of(
   store: Store,
@@ -45,15 +82,13 @@ pub fn History.of(
     }
   }
 
-  evidence = Evidence {
-    monitor_silent,
-    silences: silences.of_store(servers, monitor_silent, cadence),
-    maintenance: Spans.of(store.maintenance),
-    open: store.hours.during(period, store.clocks),
-  }
+  claim result.name == store.name and result.region == store.region
+  claim result.follows(evidence_for(store, servers, monitor_silent, cadence, period), period)
 
+  evidence = evidence_for(store, servers, monitor_silent, cadence, period)
   segments = evidence.timeline(period)
   proof uptime.states_add_up(segments)
+  proof uptime.figures_count_minutes(segments, evidence, period)
   outages =
     evidence.silences.cut_off.list.filter_map(silence => outage_in(silence, evidence, period))
   History { name: store.name, region: store.region, timeline: segments, outages }
@@ -75,6 +110,15 @@ fn outage_in(silence: Span, evidence: Evidence, period: Span) -> Outage? {
   }
 }
 
-pub fn History.minutes(self, state: State) -> Int { minutes_in(state, @timeline) }
+pub fn History.minutes(self, state: State) -> Int {
+  claim result == length_where(@timeline, segment => segment.state == state)
 
-pub fn History.uptime(self) -> Uptime { Uptime.of(@timeline) }
+  minutes_in(state, @timeline)
+}
+
+pub fn History.uptime(self) -> Uptime {
+  claim result.up == length_where(@timeline, uptime.is_up)
+  claim result.down == length_where(@timeline, uptime.is_down)
+
+  Uptime.of(@timeline)
+}

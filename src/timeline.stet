@@ -1,6 +1,8 @@
 // Gives each minute of a store's time exactly one state.
+part proofs/timeline
+
 import ./silences { Silences }
-import ./spans { Minute, Span, Spans, covers }
+import ./spans { Minute, Span, Spans, count_minutes, covers }
 
 pub table State | title: Str {
   healthy       | "Healthy"
@@ -48,6 +50,50 @@ pub spec fn is_borne_out(segment: Segment, minute: Int, evidence: Evidence) -> B
   }
 }
 
+// README.md's table of states, for one minute.
+pub spec fn Evidence.state_at(self, minute: Int) -> State {
+  is_cut_off = covers(@silences.cut_off.list, minute)
+  if covers(@monitor_silent.list, minute) { return :unknown }
+  if not is_cut_off and not covers(@silences.either_server.list, minute) { return :healthy }
+  if covers(@maintenance.list, minute) {
+    :maintenance
+  } else if is_cut_off {
+    :cut_off
+  } else {
+    :one_server
+  }
+}
+
+pub spec fn Evidence.is_up_at(self, minute: Int) -> Bool {
+  covers(@open.list, minute) and @state_at(minute) is :healthy | :one_server
+}
+
+pub spec fn Evidence.is_down_at(self, minute: Int) -> Bool {
+  covers(@open.list, minute) and @state_at(minute) == :cut_off
+}
+
+pub spec fn length_where(segments: [Segment], is_wanted: fn(Segment) -> Bool) -> Int {
+  segments.sum(segment => if is_wanted(segment) {
+    segment.span.end - segment.span.start
+  } else {
+    0
+  })
+}
+
+// Whether the segments follow one another from the start of the period to its end.
+pub spec fn tiles(segments: [Segment], period: Span) -> Bool {
+  segments.size > 0
+    and segments[0].span.start == period.start
+    and segments[segments.size - 1].span.end == period.end
+    and every i in 1..segments.size { segments[i - 1].span.end == segments[i].span.start }
+}
+
+pub spec fn is_timeline_of(segments: [Segment], evidence: Evidence, period: Span) -> Bool {
+  tiles(segments, period) and every segment in segments {
+    every minute in segment.span.start..segment.span.end { is_borne_out(segment, minute, evidence) }
+  }
+}
+
 // Returns the segment that begins at `start`, and lasts until the evidence changes or `limit`.
 pub fn Evidence.segment_at(self, start: Minute, limit: Minute) -> Segment {
   require start < limit
@@ -70,17 +116,18 @@ pub fn Evidence.segment_at(self, start: Minute, limit: Minute) -> Segment {
 
 // Cuts the period into segments, in order.
 pub fn Evidence.timeline(self, period: Span) -> List<Segment> {
-  claim result.size > 0
-  claim result[0].span.start == period.start and result[result.size - 1].span.end == period.end
-  claim every i in 1..result.size { result[i - 1].span.end == result[i].span.start }
+  claim is_timeline_of(result, self, period)
   claim result.sum(segment => segment.span.length()) == period.length()
-  claim every segment in result {
-    every minute in segment.span.start..segment.span.end { is_borne_out(segment, minute, self) }
-  }
 
   var segments = List<Segment>(), at = period.start
   while at < period.end {
     invariant at == if segments.last() is some(last) { last.span.end } else { period.start }
+    invariant at <= period.end
+    invariant if segments.size > 0 { segments[0].span.start == period.start }
+    invariant every i in 1..segments.size { segments[i - 1].span.end == segments[i].span.start }
+    invariant every segment in segments {
+      every minute in segment.span.start..segment.span.end { is_borne_out(segment, minute, self) }
+    }
 
     // The segments so far account for every minute before `at`.
     invariant segments.sum(segment => segment.span.length()) == at - period.start
