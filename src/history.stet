@@ -13,6 +13,48 @@ pub data Outage {
   downtime: Size,       // How many of those minutes count against the store.
 }
 
+pub spec fn Outage.has(self, minute: Int) -> Bool { @extent.start <= minute < @extent.end }
+
+// Whether each field is right, for the outage that one of the store's silences makes.
+pub spec fn Outage.describes(self, silence: Span, evidence: Evidence, period: Span) -> Bool {
+  (start, end) = (max(silence.start, period.start), min(silence.end, period.end))
+  silence.start <= @began <= @extent.start
+    and evidence.is_cut_off_at(@began)
+    and every minute in silence.start..@began { not evidence.is_cut_off_at(minute) }
+    and @is_start_seen == not covers(evidence.monitor_silent.list, @began - 1)
+    and start <= @extent.start
+    and @extent.end <= end
+    and evidence.is_cut_off_at(@extent.start)
+    and evidence.is_cut_off_at(@extent.end - 1)
+    and every minute in start..end {
+      if evidence.is_cut_off_at(minute) { @has(minute) }
+    }
+    and @downtime == downtime_in(silence, evidence, period)
+}
+
+spec fn downtime_in(silence: Span, evidence: Evidence, period: Span) -> Int {
+  count_minutes(
+    max(silence.start, period.start),
+    min(silence.end, period.end),
+    minute => evidence.is_down_at(minute),
+  )
+}
+
+// Whether each minute that's cut off is in exactly one outage, and every outage is a real one.
+pub spec fn are_outages_of(outages: [Outage], evidence: Evidence, period: Span) -> Bool {
+  every minute in period.start..period.end {
+    if evidence.is_cut_off_at(minute) {
+      any outage in outages { outage.has(minute) }
+    }
+  }
+    and every i in 0..outages.size {
+      every j in i + 1..outages.size { outages[i].extent.end < outages[j].extent.start }
+    }
+    and every outage in outages {
+      any silence in evidence.silences.cut_off.list { outage.describes(silence, evidence, period) }
+    }
+}
+
 pub data History { name: Text, region: Text, timeline: List<Segment>, outages: List<Outage> }
 
 // Whether the timeline and the figures are what the evidence says of each minute of the period.
@@ -84,30 +126,118 @@ pub fn History.of(
 
   claim result.name == store.name and result.region == store.region
   claim result.follows(evidence_for(store, servers, monitor_silent, cadence, period), period)
+  claim are_outages_of(
+    result.outages,
+    evidence_for(store, servers, monitor_silent, cadence, period),
+    period,
+  )
+
+  // The outages have all of the downtime.
+  claim result.outages.sum(outage => outage.downtime)
+    == length_where(result.timeline, uptime.is_down)
 
   evidence = evidence_for(store, servers, monitor_silent, cadence, period)
   segments = evidence.timeline(period)
   proof uptime.states_add_up(segments)
   proof uptime.figures_count_minutes(segments, evidence, period)
-  outages =
-    evidence.silences.cut_off.list.filter_map(silence => outage_in(silence, evidence, period))
+  outages = outages_in(evidence, period)
   History { name: store.name, region: store.region, timeline: segments, outages }
+}
+
+fn outages_in(evidence: Evidence, period: Span) -> List<Outage> {
+  claim are_outages_of(result, evidence, period)
+  claim result.sum(outage => outage.downtime)
+    == count_minutes(period.start, period.end, minute => evidence.is_down_at(minute))
+
+  silent = evidence.silences.cut_off.list
+  proof spans.count_by_spans(
+    silent,
+    period.start,
+    period.end,
+    minute => evidence.is_down_at(minute),
+  )
+  var outages = List<Outage>()
+  for at, silence in silent {
+    invariant outages.sum(outage => outage.downtime)
+      == silent[..at].sum(done => downtime_in(done, evidence, period))
+    invariant every outage in outages {
+      any done in silent[..at] { outage.describes(done, evidence, period) }
+    }
+
+    invariant every outage in outages { at > 0 and outage.extent.end <= silent[at - 1].end }
+    invariant every i in 0..outages.size {
+      every j in i + 1..outages.size { outages[i].extent.end < outages[j].extent.start }
+    }
+
+    invariant every minute in period.start..period.end {
+      if evidence.is_cut_off_at(minute) and covers(silent[..at], minute) {
+        any outage in outages { outage.has(minute) }
+      }
+    }
+
+    if outage_in(silence, evidence, period) is some(outage) { outages.push(outage) }
+  }
+
+  outages
 }
 
 // Returns none if all of the silence is outside the period, in maintenance or unknown.
 fn outage_in(silence: Span, evidence: Evidence, period: Span) -> Outage? {
-  reported = evidence.timeline(try silence.clip(period))
-  first = try reported.first_where(segment => segment.state == :cut_off)
-  last = try reported.last_where(segment => segment.state == :cut_off)
-  whole = evidence.timeline(silence)
-  onset = whole.first_where(segment => segment.state == :cut_off)
-    else panic("part of the silence is cut off")
+  claim if result is some(outage) { outage.describes(silence, evidence, period) }
+  claim if result is none {
+    downtime_in(silence, evidence, period) == 0
+      and every minute in max(silence.start, period.start)..min(silence.end, period.end) {
+        not evidence.is_cut_off_at(minute)
+      }
+  }
+
+  part = try silence.clip(period)
+  extent = try cut_off_extent(evidence, part)
+  whole = cut_off_extent(evidence, silence) else panic("part of the silence is cut off")
+  reported = evidence.timeline(part)
+  proof uptime.figures_count_minutes(reported, evidence, part)
   Outage {
-    began: onset.span.start,
-    is_start_seen: not evidence.monitor_silent.has(onset.span.start - 1),
-    extent: Span { start: first.span.start, end: last.span.end },
+    began: whole.start,
+    is_start_seen: not evidence.monitor_silent.has(whole.start - 1),
+    extent,
     downtime: Uptime.of(reported).down,
   }
+}
+
+// Returns the span from the first minute of `window` that's cut off, through the last.
+fn cut_off_extent(evidence: Evidence, window: Span) -> Span? {
+  claim if result is some(extent) {
+    window.start <= extent.start
+      and extent.end <= window.end
+      and evidence.is_cut_off_at(extent.start)
+      and evidence.is_cut_off_at(extent.end - 1)
+  }
+
+  claim every minute in window.start..window.end {
+    if evidence.is_cut_off_at(minute) {
+      result is some(extent) and extent.start <= minute < extent.end
+    }
+  }
+
+  segments = evidence.timeline(window)
+  proof timeline.in_order(segments, window)
+  prove every minute in window.start..window.end {
+    if evidence.is_cut_off_at(minute) {
+      any segment in segments {
+        segment.state == :cut_off and segment.span.start <= minute < segment.span.end
+      }
+    }
+  }
+
+  first = try segments.first_where(segment => segment.state == :cut_off)
+  last = try segments.last_where(segment => segment.state == :cut_off)
+  prove every segment in segments {
+    if segment.state == :cut_off {
+      first.span.start <= segment.span.start and segment.span.end <= last.span.end
+    }
+  }
+
+  Span { start: first.span.start, end: last.span.end }
 }
 
 pub fn History.minutes(self, state: State) -> Int {

@@ -64,12 +64,14 @@ pub spec fn Evidence.state_at(self, minute: Int) -> State {
   }
 }
 
+pub spec fn Evidence.is_cut_off_at(self, minute: Int) -> Bool { @state_at(minute) == :cut_off }
+
 pub spec fn Evidence.is_up_at(self, minute: Int) -> Bool {
   covers(@open.list, minute) and @state_at(minute) is :healthy | :one_server
 }
 
 pub spec fn Evidence.is_down_at(self, minute: Int) -> Bool {
-  covers(@open.list, minute) and @state_at(minute) == :cut_off
+  covers(@open.list, minute) and @is_cut_off_at(minute)
 }
 
 pub spec fn length_where(segments: [Segment], is_wanted: fn(Segment) -> Bool) -> Int {
