@@ -1,4 +1,6 @@
 // Groups outages that began together, and says how far each group reached.
+part proofs/incidents
+
 import ./history { History, Outage }
 import ./spans { Minute, Span }
 
@@ -19,33 +21,126 @@ pub data Incident {
 
 data Member { store: Int, outage: Outage }
 
+spec fn members_of(stores: [History]) -> [Member] {
+  range_list(0, stores.size)
+    .flat_map(at => stores[at].outages.map(outage => Member { store: at, outage }))
+}
+
+// Whether every outage is in exactly one group, and the groups are in order. Outages that began in
+// the same minute can't be in different groups.
+spec fn is_grouping(groups: [List<Member>], members: [Member], together: Int) -> Bool {
+  is_permutation(groups.flat_map(one => one), members)
+    and every one in groups { one.size > 0 and began_together(one, together) }
+    and every i in 0..groups.size {
+      every j in i + 1..groups.size { began_before(groups[i], groups[j]) }
+    }
+}
+
+// Whether the incident's figures and its list of stores are exactly those of `members`.
+spec fn Incident.summarizes(self, members: [Member]) -> Bool {
+  every member in members { @includes(member.store, member.outage) }
+    and any member in members {
+      @began == member.outage.began and @is_start_seen == member.outage.is_start_seen
+    }
+    and any member in members { @extent.start == member.outage.extent.start }
+    and any member in members { @extent.end == member.outage.extent.end }
+    and @downtime == members.sum(member => member.outage.downtime)
+    and every store in @stores {
+      any member in members { member.store == store }
+    }
+    and @stores.all_distinct(store => store)
+}
+
+pub spec fn Incident.includes(self, store: Int, outage: Outage) -> Bool {
+  @stores.has(store)
+    and @began <= outage.began
+    and @extent.start <= outage.extent.start
+    and outage.extent.end <= @extent.end
+}
+
+pub spec fn are_incidents_of(incidents: [Incident], stores: [History], together: Int) -> Bool {
+  any groups: List<List<Member>> {
+    is_grouping(groups, members_of(stores), together)
+      and groups.size == incidents.size
+      and every at, incident in incidents { incident.summarizes(groups[at]) }
+  }
+}
+
 // Returns the incidents in the order that they began.
 pub fn find(stores: [History], together: Size) -> List<Incident> {
-  var members = List<Member>(), region_sizes = Map<Text, Int>()
-  for position, store in stores {
-    region_sizes.increment(store.region)
-    for outage in store.outages { members.push(Member { store: position, outage }) }
+  claim are_incidents_of(result, stores, together)
+
+  // No outage goes unreported, and no downtime is lost or counted twice.
+  claim every at, store in stores {
+    every outage in store.outages {
+      any incident in result { incident.includes(at, outage) }
+    }
   }
 
-  group(members, together).map(one => summarize(one, stores, region_sizes))
+  claim result.sum(incident => incident.downtime)
+    == stores.sum(store => store.outages.sum(outage => outage.downtime))
+
+  var region_sizes = Map<Text, Int>()
+  for store in stores { region_sizes.increment(store.region) }
+  members = list_members(stores)
+  groups = group(members, together)
+  found = groups.map(one => summarize(one, stores, region_sizes))
+  proof nothing_is_lost(found, groups, members)
+  found
+}
+
+fn list_members(stores: [History]) -> List<Member> {
+  claim result == members_of(stores)
+  claim every at, store in stores {
+    every outage in store.outages {
+      any member in result { member.store == at and member.outage == outage }
+    }
+  }
+
+  claim result.sum(member => member.outage.downtime)
+    == stores.sum(store => store.outages.sum(outage => outage.downtime))
+
+  var members = List<Member>()
+  for position, store in stores {
+    invariant members
+      == range_list(0, position)
+        .flat_map(at => stores[at].outages.map(outage => Member { store: at, outage }))
+    invariant members.sum(member => member.outage.downtime)
+      == stores[..position].sum(done => done.outages.sum(outage => outage.downtime))
+    invariant every at in 0..position {
+      every outage in stores[at].outages {
+        any member in members { member.store == at and member.outage == outage }
+      }
+    }
+
+    members.append(store.outages.map(outage => Member { store: position, outage }))
+  }
+
+  members
 }
 
 fn group(members: [Member], together: Size) -> List<List<Member>> {
-  // Every outage is in exactly one group.
-  claim is_permutation(result.flat_map(one => one), members)
-  claim every one in result { one.size > 0 and began_together(one, together) }
+  claim is_grouping(result, members, together)
 
   sorted = members.sorted_by(member => member.outage.began)
-  breaks = choose_breaks(sorted.map(member => member.outage.began), together)
+  starts = sorted.map(member => member.outage.began)
+  breaks = choose_breaks(starts, together)
   var groups = List<List<Member>>(), start = 0
   while start < sorted.size {
     invariant 0 <= start <= sorted.size and groups.flat_map(one => one) == sorted[..start]
+    invariant every one in groups { one.size > 0 and began_together(one, together) }
+    invariant every one in groups {
+      every member in one { start == sorted.size or member.outage.began < starts[start] }
+    }
+
+    invariant every i in 0..groups.size {
+      every j in i + 1..groups.size { began_before(groups[i], groups[j]) }
+    }
 
     var end = start + 1
-    while end < sorted.size
-        and not breaks.has(end)
-        and sorted[end].outage.began - sorted[start].outage.began <= together {
-      invariant sorted[end - 1].outage.began - sorted[start].outage.began <= together
+    while end < sorted.size and joins(starts[end], starts[start], breaks, together) {
+      invariant start < end <= sorted.size
+        and joins(starts[end - 1], starts[start], breaks, together)
 
       end += 1
     }
@@ -57,22 +152,33 @@ fn group(members: [Member], together: Size) -> List<List<Member>> {
   groups
 }
 
+// Whether an outage that began at `minute` goes in the group that began at `first`.
+fn joins(minute: Minute, first: Minute, breaks: Set<Minute>, together: Size) -> Bool {
+  minute == first or (minute - first <= together and not breaks.has(minute))
+}
+
+spec fn began_before(earlier: [Member], later: [Member]) -> Bool {
+  every a in earlier {
+    every b in later { a.outage.began < b.outage.began }
+  }
+}
+
 spec fn began_together(members: [Member], together: Int) -> Bool {
   every a in members {
     every b in members { a.outage.began - b.outage.began <= together }
   }
 }
 
-// Returns the positions in `starts` at which a group begins. The fullest windows of `together`
+// Returns the minutes at which a group begins. The fullest windows of `together`
 // minutes are taken first, so that a stray failure just before a large incident can't split it.
-fn choose_breaks(starts: [Minute], together: Size) -> Set<Int> {
+fn choose_breaks(starts: [Minute], together: Size) -> Set<Minute> {
   // A window is its size, negated so that the fullest comes first, and its first position.
   windows = List.filled_by(starts.size, first => {
     (first - starts.partition_point(start => start - starts[first] <= together), first)
   })
 
   var queue = Heap.of(windows, (a, b) => a < b)
-  var is_taken = List.filled(starts.size, false), breaks = Set<Int>()
+  var is_taken = List.filled(starts.size, false), breaks = Set<Minute>()
   while queue.pop((a, b) => a < b) is some((negated_size, first)) {
     if is_taken[first] { continue }
     end = first - negated_size
@@ -80,7 +186,7 @@ fn choose_breaks(starts: [Minute], together: Size) -> Set<Int> {
       queue.push((-free, first), (a, b) => a < b)
     } else {
       for at in first..end { is_taken[at] = true }
-      _ = breaks.add(first)
+      _ = breaks.add(starts[first])
     }
   }
 
@@ -88,9 +194,18 @@ fn choose_breaks(starts: [Minute], together: Size) -> Set<Int> {
 }
 
 fn summarize(members: [Member], stores: [History], region_sizes: Map<Text, Int>) -> Incident {
-  first = members[0].outage
-  var extent = first.extent
-  for member in members {
+  claim result.summarizes(members)
+
+  first = members.min_by(member => member.outage.began) else panic("a group has an outage")
+  var extent = first.outage.extent
+  for at, member in members {
+    invariant every done in members[..at] {
+      extent.start <= done.outage.extent.start and done.outage.extent.end <= extent.end
+    }
+
+    invariant any one in members { extent.start == one.outage.extent.start }
+    invariant any one in members { extent.end == one.outage.extent.end }
+
     other = member.outage.extent
     extent = Span { start: min(extent.start, other.start), end: max(extent.end, other.end) }
   }
@@ -98,8 +213,8 @@ fn summarize(members: [Member], stores: [History], region_sizes: Map<Text, Int>)
   // A store that flaps can have two outages in one incident.
   affected = Set.of(members.map(member => member.store)).keys().sorted()
   Incident {
-    began: first.began,
-    is_start_seen: first.is_start_seen,
+    began: first.outage.began,
+    is_start_seen: first.outage.is_start_seen,
     extent,
     downtime: members.sum(member => member.outage.downtime),
     stores: affected,
