@@ -63,7 +63,7 @@ pub spec fn are_incidents_of(incidents: [Incident], stores: [History], together:
     is_grouping(groups, members_of(stores), together)
       and groups.size == incidents.size
       and every at, incident in incidents { incident.summarizes(groups[at]) }
-  }
+  } and every incident in incidents { incident.reach.fits(incident.stores, stores) }
 }
 
 // Returns the incidents in the order that they began.
@@ -80,8 +80,7 @@ pub fn find(stores: [History], together: Size) -> List<Incident> {
   claim result.sum(incident => incident.downtime)
     == stores.sum(store => store.outages.sum(outage => outage.downtime))
 
-  var region_sizes = Map<Text, Int>()
-  for store in stores { region_sizes.increment(store.region) }
+  region_sizes = count_regions(stores)
   members = list_members(stores)
   groups = group(members, together)
   found = groups.map(one => summarize(one, stores, region_sizes))
@@ -195,6 +194,7 @@ fn choose_breaks(starts: [Minute], together: Size) -> Set<Minute> {
 
 fn summarize(members: [Member], stores: [History], region_sizes: Map<Text, Int>) -> Incident {
   claim result.summarizes(members)
+  claim if are_region_sizes(region_sizes, stores) { result.reach.fits(result.stores, stores) }
 
   first = members.min_by(member => member.outage.began) else panic("a group has an outage")
   var extent = first.outage.extent
@@ -222,12 +222,61 @@ fn summarize(members: [Member], stores: [History], region_sizes: Map<Text, Int>)
   }
 }
 
+spec fn is_in(stores: [History], position: Int, region: Text) -> Bool {
+  stores.get(position) is some(store) and store.region == region
+}
+
+spec fn is_regional(region: Text, affected: [Int], stores: [History]) -> Bool {
+  hit = affected.count(position => is_in(stores, position, region))
+  hit >= 2 and 2 * hit >= stores.count(store => store.region == region)
+}
+
+spec fn Reach.fits(self, affected: [Int], stores: [History]) -> Bool {
+  is_partial = affected.size != 1 and affected.size != stores.size
+  match self {
+    :single_store => affected.size == 1
+    :whole_chain => affected.size != 1 and affected.size == stores.size
+    :scattered => is_partial and every region: Text { not is_regional(region, affected, stores) }
+    :regional(regions, _) => is_partial
+      and regions.size > 0
+      and every region: Text { regions.has(region) == is_regional(region, affected, stores) }
+  }
+}
+
+spec fn are_region_sizes(sizes: Map<Text, Int>, stores: [History]) -> Bool {
+  every region: Text {
+    (sizes.get(region) else 0) == stores.count(store => store.region == region)
+  }
+}
+
+fn count_regions(stores: [History]) -> Map<Text, Int> {
+  claim are_region_sizes(result, stores)
+
+  var sizes = Map<Text, Int>()
+  for at, store in stores {
+    invariant are_region_sizes(sizes, stores[..at])
+
+    sizes.increment(store.region)
+  }
+
+  sizes
+}
+
 fn reach_of(affected: [Int], stores: [History], region_sizes: Map<Text, Int>) -> Reach {
+  claim if are_region_sizes(region_sizes, stores) { result.fits(affected, stores) }
+
   if affected.size == 1 { return :single_store }
   if affected.size == stores.size { return :whole_chain }
 
   var counts = Map<Text, Int>()
-  for position in affected { counts.increment(stores[position].region) }
+  for at, position in affected {
+    invariant every region: Text {
+      (counts.get(region) else 0) == affected[..at].count(done => is_in(stores, done, region))
+    }
+
+    counts.increment(stores[position].region)
+  }
+
   counts.retain((region, count) => count >= 2 and 2 * count >= region_sizes[region])
   if counts.is_empty() { return :scattered }
   :regional(counts.keys().sorted(), affected.size - counts.values().sum())
