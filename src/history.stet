@@ -57,10 +57,21 @@ pub spec fn are_outages_of(outages: [Outage], evidence: Evidence, period: Span) 
 
 pub data History { name: Text, region: Text, timeline: List<Segment>, outages: List<Outage> }
 
+pub spec fn History.is_at(self, minute: Int, state: State) -> Bool {
+  any segment in @timeline {
+    segment.state == state and segment.span.start <= minute < segment.span.end
+  }
+}
+
 // Whether the timeline and the figures are what the evidence says of each minute of the period.
 pub spec fn History.follows(self, evidence: Evidence, period: Span) -> Bool {
   Span { start, end } = period
   is_timeline_of(@timeline, evidence, period)
+    and every minute in start..end {
+      every state: State {
+        @is_at(minute, state) == (evidence.state_at(minute) == state)
+      }
+    }
     and length_where(@timeline, uptime.is_up)
       == count_minutes(start, end, minute => evidence.is_up_at(minute))
     and length_where(@timeline, uptime.is_down)
@@ -68,6 +79,29 @@ pub spec fn History.follows(self, evidence: Evidence, period: Span) -> Bool {
     and every state: State {
       length_where(@timeline, segment => segment.state == state)
         == count_minutes(start, end, minute => evidence.state_at(minute) == state)
+    }
+}
+
+// Whether the store is never cut off while a heartbeat vouches for it, and always is when it's long
+// unheard while the monitor listens, unless it has a maintenance window.
+pub spec fn History.is_fair_to(
+  self,
+  store: Store,
+  servers: Servers,
+  monitor_silent: Spans,
+  cadence: Cadence,
+  period: Span,
+) -> Bool {
+  vouched = servers.a.list + servers.b.list
+  every minute in period.start..period.end {
+    if covers(vouched, minute) { not @is_at(minute, :cut_off) }
+  }
+    and every stretch: Span {
+      if silences.is_long_absence(stretch, vouched, monitor_silent.list, cadence) {
+        every minute in max(stretch.start, period.start)..min(stretch.end, period.end) {
+          @is_at(minute, :cut_off) or covers(store.maintenance, minute)
+        }
+      }
     }
 }
 
@@ -132,12 +166,20 @@ pub fn History.of(
     period,
   )
 
+  claim result.is_fair_to(store, servers, monitor_silent, cadence, period)
+  claim every minute in period.start..period.end {
+    if result.is_at(minute, :cut_off) {
+      any outage in result.outages { outage.has(minute) }
+    }
+  }
+
   // The outages have all of the downtime.
   claim result.outages.sum(outage => outage.downtime)
     == length_where(result.timeline, uptime.is_down)
 
   evidence = evidence_for(store, servers, monitor_silent, cadence, period)
   segments = evidence.timeline(period)
+  proof timeline.in_order(segments, period)
   proof uptime.states_add_up(segments)
   proof uptime.figures_count_minutes(segments, evidence, period)
   outages = outages_in(evidence, period)

@@ -106,7 +106,31 @@ fn refuse_to_replace_input(output: cli.File, options: Options) {
   }
 }
 
+fn print(found: Report) {
+  claim if succeeds { io.printed() == printout.render(found).bytes }
+
+  io.with_stdout(add => add(printout.render(found)))
+}
+
 fn run(options: Options) {
+  // The report is worked out from just what was read.
+  claim before Report.of(stores, heard, settings) {
+    last read_settings returned given
+      and identical(given, settings)
+      and last read_chain returned listed
+      and identical(listed, stores)
+      and last read_log(_, logged, cadence) returned log
+      and identical(log, heard)
+      and identical(logged, stores)
+      and cadence == settings.cadence
+  }
+
+  // What's printed and what's drawn are that report, unchanged.
+  claim before picture.render(shown) { last Report.of returned found and identical(found, shown) }
+  claim if succeeds and options.svg is not none { picture.render returned _ }
+  claim before printout.render(shown) { last Report.of returned found and identical(found, shown) }
+  claim if succeeds { last Report.of returned found and print(found) returned _ }
+
   settings = read_settings(options)
   if options.svg is some(file) { refuse_to_replace_input(file, options) }
   stores = read_chain(options, settings.clocks)
@@ -117,7 +141,7 @@ fn run(options: Options) {
     }
   }
 
-  io.with_stdout(add => add(printout.render(found))) catch e {
+  print(found) catch e {
     fail Failure { trouble: :unwritable, message: "the report is incomplete: {e}" }
   }
 }
