@@ -168,8 +168,8 @@ spec fn began_together(members: [Member], together: Int) -> Bool {
   }
 }
 
-// Returns the minutes at which a group begins. The fullest windows of `together`
-// minutes are taken first, so that a stray failure just before a large incident can't split it.
+// Returns the minutes at which a group begins. The fullest windows of `together` minutes are taken
+// first, so that a stray failure just before a large incident can't split it.
 fn choose_breaks(starts: [Minute], together: Size) -> Set<Minute> {
   // A window is its size, negated so that the fullest comes first, and its first position.
   windows = List.filled_by(starts.size, first => {

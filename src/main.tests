@@ -130,6 +130,60 @@ fn table_lines(printed: Str, title: Str) -> List<Text> {
   section.lines()[1..].map(line => line.words().list().join(" "))
 }
 
+// Checks the incidents of a log in which Ayr and Oban are heard as sketched, and Rye whenever the
+// monitor listens. Ayr has a window from 10:04 to 10:08.
+fn expect_incidents(ayr: Str, oban: Str, monitor: Str, expected: List<Text>) {
+  with_tool(() => {
+    write_file("windows.csv", "stores,from,until\nAyr,2027-01-04 10:04,2027-01-04 10:08")
+    write_file("log.csv", log_of([("Ayr,a", ayr), ("Oban,a", oban), ("Rye,a", monitor)]))
+    printed = run_command("{usual} --maintenance windows.csv").stdout
+    expect table_lines(printed, "Incident") == expected
+  })
+}
+
+test "neither a window nor a silent monitor splits an outage" with scenarios {
+  expect_incidents(
+    ayr: "xxx.................xxxx",
+    oban: "xxxxxxxxxxxx....xxxxxxxx",
+    monitor: "xxxxxxxxxxxx....xxxxxxxx",
+    expected: ["1 2027-01-04 10:03 17m 9 Single store Ayr"],
+  )
+}
+
+test "an outage that outlasts a window begins when the window ends" with scenarios {
+  expect_incidents(
+    ayr: "xxxxx.....xxxxxxxxxxxxxx",
+    oban: "xxxxxxxxxxxxxxxxxxxxxxxx",
+    monitor: "xxxxxxxxxxxxxxxxxxxxxxxx",
+    expected: ["1 2027-01-04 10:08 2m 2 Single store Ayr"],
+  )
+}
+
+test "stores that the monitor comes back to find cut off are one incident, by that time"
+    with scenarios {
+  expect_incidents(
+    ayr: "xxxx............xxxxxxxx",
+    oban: "xxxxxxx...........xxxxxx",
+    monitor: "xxxxxxx....xxxxxxxxxxxxx",
+    expected: ["1 by 2027-01-04 10:11 7m 5 Regional: North Ayr, Oban"],
+  )
+}
+
+test "the picture numbers 20 incidents, and the printed report has them all" with scenarios {
+  with_tool(() => {
+    write_file("log.csv", log_of([
+      ("Ayr,a", "x.".repeat(30)),
+      ("Oban,a", "x".repeat(60)),
+      ("Rye,a", "x".repeat(60)),
+    ]))
+    hour = usual.replace("10:24", "11:00")
+    printed = run_command("{hour} --misses 1 --together 0 --svg out.svg").stdout
+    svg = read_file("out.svg") else panic("it wasn't saved")
+    expect table_lines(printed, "Incident").size == 29
+    expect svg.contains("The 20 largest of 29 incidents.") and svg.count(">Single store<") == 20
+  })
+}
+
 // Runs the tool on a scene, and passes on what the model expects, what's printed and the picture.
 fn with_scene(seed: u64, compare: fn(scenes.Expected, Str, Str)) {
   var rng = random.new(seed)
