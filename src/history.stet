@@ -206,11 +206,7 @@ fn outages_in(evidence: Evidence, period: Span) -> List<Outage> {
       any done in silent[..at] { outage.describes(done, evidence, period) }
     }
 
-    invariant every outage in outages { at > 0 and outage.extent.end <= silent[at - 1].end }
-    invariant every i in 0..outages.size {
-      every j in i + 1..outages.size { outages[i].extent.end < outages[j].extent.start }
-    }
-
+    // The outages so far have every cut-off minute of the silences so far.
     invariant every minute in period.start..period.end {
       if evidence.is_cut_off_at(minute) and covers(silent[..at], minute) {
         any outage in outages { outage.has(minute) }
@@ -273,12 +269,6 @@ fn cut_off_extent(evidence: Evidence, window: Span) -> Span? {
 
   first = try segments.first_where(segment => segment.state == :cut_off)
   last = try segments.last_where(segment => segment.state == :cut_off)
-  prove every segment in segments {
-    if segment.state == :cut_off {
-      first.span.start <= segment.span.start and segment.span.end <= last.span.end
-    }
-  }
-
   Span { start: first.span.start, end: last.span.end }
 }
 

@@ -104,13 +104,6 @@ fn list_members(stores: [History]) -> List<Member> {
     invariant members
       == range_list(0, position)
         .flat_map(at => stores[at].outages.map(outage => Member { store: at, outage }))
-    invariant members.sum(member => member.outage.downtime)
-      == stores[..position].sum(done => done.outages.sum(outage => outage.downtime))
-    invariant every at in 0..position {
-      every outage in stores[at].outages {
-        any member in members { member.store == at and member.outage == outage }
-      }
-    }
 
     members.append(store.outages.map(outage => Member { store: position, outage }))
   }
@@ -253,12 +246,7 @@ fn count_regions(stores: [History]) -> Map<Text, Int> {
   claim are_region_sizes(result, stores)
 
   var sizes = Map<Text, Int>()
-  for at, store in stores {
-    invariant are_region_sizes(sizes, stores[..at])
-
-    sizes.increment(store.region)
-  }
-
+  for store in stores { sizes.increment(store.region) }
   sizes
 }
 

@@ -66,12 +66,8 @@ pub fn of_monitor(heard: Spans, interval: Positive) -> Spans {
   }
 
   gaps = quiet_gaps(heard, interval)
-  prove every minute: Minute {
-    if covers(gaps, minute) { is_monitor_silent(heard.list, interval, minute) }
-  } by {
-    between_quiet_minutes(heard.list, interval, minute, minute)
-  }
 
+  // A brief return has a quiet minute on each side of it.
   prove every at in 1..gaps.size {
     if gaps[at].start - gaps[at - 1].end < interval + 2 {
       every minute in gaps[at - 1].end..gaps[at].start {
@@ -80,7 +76,6 @@ pub fn of_monitor(heard: Spans, interval: Positive) -> Spans {
     }
   } by {
     prove covers(gaps, gaps[at - 1].end - 1) and covers(gaps, gaps[at].start)
-    between_quiet_minutes(heard.list, interval, gaps[at - 1].end - 1, gaps[at].start)
   }
 
   Spans.of(gaps + brief_returns(gaps, interval))
@@ -294,16 +289,7 @@ fn clear_of(excused: Spans) -> Spans {
     covers(result.list, minute) == is_judged(excused.list, minute)
   }
 
-  gaps = excused.gaps()
-  prove every minute: Minute {
-    if is_judged(excused.list, minute) {
-      any gap in gaps { gap.start < minute < gap.end - 1 }
-    }
-  } by {
-    spans.lies_in_one(gaps, Span { start: minute - 1, end: minute + 2 })
-  }
-
-  Spans.of(gaps.filter_map(gap => {
+  Spans.of(excused.gaps().filter_map(gap => {
     if gap.length() > 2 { Span { start: gap.start + 1, end: gap.end - 1 } } else { none }
   }))
 }

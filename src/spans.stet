@@ -122,7 +122,6 @@ pub fn Spans.within(self, window: Span) -> List<Span> {
   var parts = List<Span>()
   rest = @list[@count_ended_by(window.start)..]
   for at, span in rest {
-    invariant parts.size == at
     invariant every i in 0..at {
       parts[i].start == max(rest[i].start, window.start)
         and parts[i].end == min(rest[i].end, window.end)

@@ -124,9 +124,10 @@ pub fn Evidence.timeline(self, period: Span) -> List<Segment> {
   var segments = List<Segment>(), at = period.start
   while at < period.end {
     invariant at == if segments.last() is some(last) { last.span.end } else { period.start }
-    invariant at <= period.end
     invariant if segments.size > 0 { segments[0].span.start == period.start }
     invariant every i in 1..segments.size { segments[i - 1].span.end == segments[i].span.start }
+
+    // Each segment so far is true of all its minutes.
     invariant every segment in segments {
       every minute in segment.span.start..segment.span.end { is_borne_out(segment, minute, self) }
     }

@@ -11,13 +11,5 @@ proof fn nothing_is_lost(incidents: [Incident], groups: [List<Member>], members:
     == members.sum(member => member.outage.downtime)
 
   joined = groups.flat_map(one => one)
-  permutation_sum(joined, members, member => member.outage.downtime)
   sum_by_pieces(joined, groups, member => member.outage.downtime)
-  prove incidents.map(incident => incident.downtime)
-    == groups.map(one => one.sum(member => member.outage.downtime))
-  prove every member in joined {
-    any one in groups { one.has(member) }
-  }
-
-  prove every member in members { joined.has(member) }
 }

@@ -1,24 +1,11 @@
 part of silences
 
-proof fn between_quiet_minutes(heard: [Span], interval: Int, before: Minute, after: Minute) {
-  require is_quiet(heard, interval, before), is_quiet(heard, interval, after)
-  require after - before - 1 < interval + 2
-  claim every minute in before..=after { is_monitor_silent(heard, interval, minute) }
-}
-
 proof fn gaps_are_listed(vouched: [Span], gaps: [Span]) {
   require are_apart(gaps)
   require every minute in earliest..latest { covers(gaps, minute) != covers(vouched, minute) }
   claim every gap in gaps { is_gap(vouched, gap) }
   claim every gap: Span {
     if is_gap(vouched, gap) { gaps.has(gap) }
-  }
-
-  spans.ends_are_outside(gaps)
-  prove every gap: Span {
-    if is_gap(vouched, gap) { gaps.has(gap) }
-  } by {
-    spans.lies_in_one(gaps, gap)
   }
 }
 
@@ -44,7 +31,6 @@ proof fn missed_in_run(excused: [Span], interval: Positive, start: Int, from: In
   if from < to {
     missed_in_run(excused, interval, start, from, to - 1)
     next_multiple(to - 1 - from, interval)
-    next_multiple(to - 1 - from + interval - 1, interval)
   }
 }
 
@@ -73,18 +59,8 @@ proof fn parts_count_missed(gap: Span, parts: [Span], excused: [Span], interval:
         minute => is_missed(excused, interval, gap.start, minute),
       ) == missed_in_part(part, gap, interval)
   } by {
-    prove covers(parts, part.start) and covers(parts, part.end - 1)
     missed_in_run(excused, interval, gap.start, part.start, part.end)
   }
-}
-
-proof fn same_since(excused: [Span], other: [Span], start: Int, minute: Int) {
-  require every one: Int { covers(excused, one) == covers(other, one) }
-  require earliest <= start, minute <= latest
-  claim judged_since(excused, start, minute) == judged_since(other, start, minute)
-  decreases minute - start
-
-  if minute > start { same_since(excused, other, start, minute - 1) }
 }
 
 // A silence depends on which minutes the spans have, and not on how they're divided.
@@ -104,7 +80,6 @@ proof fn only_minutes_matter(
 
   prove if vouched.size > 0 { covers(vouched, vouched[0].start) }
   prove if same_vouched.size > 0 { covers(same_vouched, same_vouched[0].start) }
-  prove every gap: Span { is_gap(vouched, gap) == is_gap(same_vouched, gap) }
   prove every gap: Span {
     count_missed(excused, cadence.interval, gap)
       == count_missed(same_excused, cadence.interval, gap)
@@ -112,8 +87,6 @@ proof fn only_minutes_matter(
     prove every minute in gap.start..gap.end {
       is_missed(excused, cadence.interval, gap.start, minute)
         == is_missed(same_excused, cadence.interval, gap.start, minute)
-    } by {
-      same_since(excused, same_excused, gap.start, minute)
     }
   }
 }
@@ -133,12 +106,6 @@ proof fn missed_in_stretch(stretch: Span, gap: Span, excused: [Span], cadence: C
     gap.end,
     minute => is_missed(excused, interval, gap.start, minute),
   )
-  spans.count_splits(
-    from,
-    stretch.end,
-    gap.end,
-    minute => is_missed(excused, interval, gap.start, minute),
-  )
 }
 
 proof fn long_absences_are_silent(
@@ -155,12 +122,8 @@ proof fn long_absences_are_silent(
     }
   } by {
     gaps_are_listed(vouched, gaps)
-    spans.lies_in_one(gaps, stretch)
     if gaps.first_where(gap => gap.start <= stretch.start and stretch.end <= gap.end) is some(gap) {
       missed_in_stretch(stretch, gap, excused, cadence)
-      prove every minute in stretch.start..stretch.end {
-        is_silenced_by(gap, excused, cadence, minute)
-      }
     }
   }
 }

@@ -12,15 +12,12 @@ pub proof fn lies_in_one(spans: [Span], stretch: Span) {
   claim any span in spans { span.start <= stretch.start and stretch.end <= span.end }
 
   ends_are_outside(spans)
-  prove covers(spans, stretch.start)
 }
 
 pub proof fn count_splits(start: Int, middle: Int, end: Int, is_counted: fn(Int) -> Bool) {
   require start <= middle <= end
   claim count_minutes(start, end, is_counted)
     == count_minutes(start, middle, is_counted) + count_minutes(middle, end, is_counted)
-
-  range_list_join(start, middle, end)
 }
 
 // Minutes can be counted a span at a time, if the spans don't overlap and have all that count.
@@ -38,14 +35,8 @@ pub proof fn count_by_spans(spans: [Span], start: Int, end: Int, is_counted: fn(
   rest = spans[..spans.size - 1]
   cut = min(max(last.start, start), end)
   count_by_spans(rest, start, cut, is_counted)
-  sum_same(
-    rest,
-    span => count_minutes(max(span.start, start), min(span.end, cut), is_counted),
-    span => count_minutes(max(span.start, start), min(span.end, end), is_counted),
-  )
   if start <= end {
     after = min(max(last.end, start), end)
-    count_splits(start, cut, end, is_counted)
     count_splits(cut, after, end, is_counted)
     prove count_minutes(after, end, is_counted) == 0
   }

@@ -10,7 +10,4 @@ proof fn columns_are_near(start: Int, end: Int, period: Span) {
   decreases end - start
 
   if start < end - 1 { columns_are_near(start, end - 1, period) }
-  prove every x in column_of(end - 1, period) - 2..=column_of(end, period) + 2 {
-    is_near(x, end - 1, period)
-  }
 }

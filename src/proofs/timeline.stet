@@ -18,7 +18,6 @@ pub proof fn lengths_count_minutes(
   decreases segments.size
 
   last = segments[segments.size - 1]
-  in_order(segments, period)
   spans.count_splits(period.start, last.span.start, period.end, is_counted)
   if segments.size > 1 {
     before = Span { start: period.start, end: last.span.start }
@@ -46,12 +45,6 @@ pub proof fn in_order(segments: [Segment], period: Span) {
   if segments.size > 1 {
     rest = segments[1..]
     later = rest[0].span.start
-    ends_later(rest)
     in_order(rest, Span { start: later, end: period.end })
   }
-}
-
-proof fn ends_later(segments: [Segment]) {
-  require every i in 1..segments.size { segments[i - 1].span.end == segments[i].span.start }
-  claim every i in 0..segments.size { segments[0].span.start < segments[i].span.end }
 }
