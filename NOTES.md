@@ -17,6 +17,8 @@ Nobody could be asked, so each has the answer that the program gives today.
 5. Even the shortest outage stays visible on its store's strip.
 6. Every outage belongs to exactly one incident, and an incident's outages began together.
 7. Every store has exactly one strip, however they're ordered.
+8. Downtime is never hidden: a store that stays unheard while the monitor listens is shown as cut off, unless it's in maintenance.
+9. Every cut-off minute is in an incident that names its store, and the incidents' downtime adds up to the stores'.
 
 ## Other rules
 - Time before the log's first heartbeat and after its last is unknown.
@@ -35,5 +37,6 @@ Nobody could be asked, so each has the answer that the program gives today.
 - An incident's length runs from its first cut-off minute in the period to its last. An incident that hit every store is called "Whole chain".
 - The fullest groups of outages are formed first, so a stray failure doesn't split a large incident.
 - The picture numbers the 20 incidents with the most stores, and then the most downtime. The printed report has them all.
+- Where marks overlap on a strip, an outage covers all others. Next come one server, maintenance and unknown, so a short unknown time may show only on the monitor's row.
 - Closed hours aren't shaded when the period is longer than about 100 days.
 - `--svg` is refused if it names one of the inputs.
