@@ -13,7 +13,7 @@ spec fn column_of(minute: Int, period: Span) -> Int {
   (minute - period.start) * width / (period.end - period.start)
 }
 
-// Whether `x` is at most two columns from those that a minute touches.
+// Whether `x` is at most two columns before where a minute begins, or after where the next does.
 spec fn is_near(x: Int, minute: Int, period: Span) -> Bool {
   column_of(minute, period) - 2 <= x <= column_of(minute + 1, period) + 2
 }
