@@ -169,6 +169,17 @@ test "stores that the monitor comes back to find cut off are one incident, by th
   )
 }
 
+test "a store that recovers while the monitor is silent isn't cut off when it comes back"
+    with scenarios {
+  // Both stores' heartbeats for 10:12 came just before the monitor did.
+  expect_incidents(
+    ayr: "xxxx.........xxxxxxxxxxx",
+    oban: "xxx..........xxxxxxxxxxx",
+    monitor: "xxxxxxxx....xxxxxxxxxxxx",
+    expected: ["1 2027-01-04 10:03 5m 5 Single store Oban"],
+  )
+}
+
 test "the picture numbers 20 incidents, and the printed report has them all" with scenarios {
   with_tool(() => {
     write_file("log.csv", log_of([
