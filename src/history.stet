@@ -82,8 +82,9 @@ pub spec fn History.follows(self, evidence: Evidence, period: Span) -> Bool {
     }
 }
 
-// Whether the store is never cut off while a heartbeat vouches for it, and always is when it's long
-// unheard while the monitor listens, unless it has a maintenance window.
+// Whether the store is never cut off while a heartbeat vouches for it, or in the ordinary wait for
+// one after the monitor comes back. It always is when it's long unheard while the monitor listens,
+// unless it has a maintenance window.
 pub spec fn History.is_fair_to(
   self,
   store: Store,
@@ -94,7 +95,10 @@ pub spec fn History.is_fair_to(
 ) -> Bool {
   vouched = servers.a.list + servers.b.list
   every minute in period.start..period.end {
-    if covers(vouched, minute) { not @is_at(minute, :cut_off) }
+    if covers(vouched, minute)
+        or silences.is_ordinary_wait(vouched, monitor_silent.list, cadence.interval, minute) {
+      not @is_at(minute, :cut_off)
+    }
   }
     and every stretch: Span {
       if silences.is_long_absence(stretch, vouched, monitor_silent.list, cadence) {

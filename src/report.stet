@@ -75,7 +75,7 @@ pub fn Report.of(stores: [Store], heard: Heard, settings: Settings) -> Report {
     }
   }
 
-  // No store is blamed while it was heard, and no long absence is hidden.
+  // No store is blamed while it was heard or for a silent monitor, and no long absence is hidden.
   claim every at, shown in result.stores {
     shown.is_fair_to(stores[at], heard.stores[at], silent, settings.cadence, span)
   }

@@ -185,11 +185,40 @@ pub spec fn is_long_absence(
     and every minute in stretch.start..stretch.end { is_judged(excused, minute) }
 }
 
+// Whether `minute` is part of the wait that even a working sender causes after excused time: up to
+// an interval for its next heartbeat, counted from the partial minute in which listening resumed.
+pub spec fn is_ordinary_wait(vouched: [Span], excused: [Span], interval: Int, minute: Int) -> Bool {
+  any resumed: Minute {
+    any heard: Minute {
+      resumed <= minute < heard <= resumed + interval
+        and covers(excused, resumed - 1)
+        and covers(vouched, heard)
+    }
+  }
+}
+
 pub fn of_store(servers: Servers, monitor_silent: Spans, cadence: Cadence) -> Silences {
   // A store is never cut off while a heartbeat from either server vouches for it.
   claim every minute: Int {
     if covers(servers.a.list, minute) or covers(servers.b.list, minute) {
       not covers(result.cut_off.list, minute)
+    }
+  }
+
+  // Whatever happened before, a store that's heard as soon as a working one would be isn't blamed
+  // for the wait, and nor are its servers.
+  claim every minute: Int {
+    vouched = servers.a.list + servers.b.list
+    if is_ordinary_wait(vouched, monitor_silent.list, cadence.interval, minute) {
+      not covers(result.cut_off.list, minute)
+    }
+  }
+
+  claim every minute: Int {
+    unheard = result.cut_off.list + monitor_silent.list
+    if is_ordinary_wait(servers.a.list, unheard, cadence.interval, minute)
+        and is_ordinary_wait(servers.b.list, unheard, cadence.interval, minute) {
+      not covers(result.either_server.list, minute)
     }
   }
 

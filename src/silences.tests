@@ -56,24 +56,64 @@ test "a server that was never heard is silent, however short the log" {
 type Interval = Int where 1 <= it <= 6
 type Second = Int where 0 <= it <= 3600
 
-// The monitor fails at any second, for any time, and the servers keep sending. Other stores fill
-// every minute in which it listens at all.
+// Listens for two hours to a store whose servers send on the dot, except while it's down. Other
+// stores fill every minute in which the monitor listens at all.
+fn listen(
+  cadence: Cadence,
+  phases: (Second, Second),
+  is_monitor_down: fn(Int) -> Bool,
+  is_store_down: fn(Int) -> Bool,
+) -> (Spans, Silences) {
+  var heard = List<Span>(), a = List<Span>(), b = List<Span>()
+  for second in 0..7200 by 5 {
+    if is_monitor_down(second) { continue }
+    minute = second / 60
+    heard.push(span(minute, minute + 1))
+    if is_store_down(second) { continue }
+    if (second + phases.0 * 5) % (cadence.interval * 60) == 0 { a.push(cadence.vouched_by(minute)) }
+    if (second + phases.1 * 5) % (cadence.interval * 60) == 0 { b.push(cadence.vouched_by(minute)) }
+  }
+
+  monitor_silent = of_monitor(Spans.of(heard), cadence.interval)
+  (monitor_silent, of_store(Servers { a: Spans.of(a), b: Spans.of(b) }, monitor_silent, cadence))
+}
+
+// The monitor fails at any second, for any time, and the servers keep sending.
 test "a failing monitor never makes a working server look silent" (
   interval: Interval,
   phases: (Second, Second),
   failures: [(Second, Second)],
 ) {
-  var heard = List<Span>(), a = List<Span>(), b = List<Span>()
-  cadence = Cadence { interval, misses: 3 }
-  for second in 0..7200 by 5 {
-    if failures.any(((start, length)) => start <= second < start + length / 4) { continue }
-    minute = second / 60
-    heard.push(span(minute, minute + 1))
-    if (second + phases.0 * 5) % (interval * 60) == 0 { a.push(cadence.vouched_by(minute)) }
-    if (second + phases.1 * 5) % (interval * 60) == 0 { b.push(cadence.vouched_by(minute)) }
-  }
-
-  monitor_silent = of_monitor(Spans.of(heard), interval)
-  found = of_store(Servers { a: Spans.of(a), b: Spans.of(b) }, monitor_silent, cadence)
+  (_, found) = listen(
+    Cadence { interval, misses: 3 },
+    phases,
+    second => failures.any(((start, length)) => start <= second < start + length / 4),
+    _ => false,
+  )
   expect found.cut_off.list.is_empty() and found.either_server.list.is_empty()
+}
+
+// This goes by what really happened, and not by the rules. Heartbeats place an outage only to
+// within an interval, and a failure of the monitor can only be seen if it takes a whole one.
+test "however the monitor fails, a store is only blamed within an interval of a real outage" (
+  interval: Interval,
+  misses: Interval,
+  phases: (Second, Second),
+  outage: (Second, Second),
+  failures: [(Second, Second)],
+) {
+  (down, up) = (outage.0, outage.0 + outage.1 / 2)
+  noticeable = (interval + 1) * 60
+  (monitor_silent, found) = listen(
+    Cadence { interval, misses },
+    phases,
+    second => failures.any(((start, length)) => start <= second < start + noticeable + length / 2),
+    second => down <= second < up,
+  )
+  for minute in 0..120 {
+    is_blamed = found.cut_off.has(minute) or found.either_server.has(minute)
+    if is_blamed and not monitor_silent.has(minute) {
+      expect down / 60 - interval <= minute < up / 60 + interval
+    }
+  }
 }
