@@ -44,7 +44,10 @@ fn silent(beats: [Bool], excused: [Bool], cadence: Cadence) -> List<Bool> {
 
     is_at_edge =
       minute == start and start > 0 and not excused[minute] and excused.get(minute + 1) != false
-    not beats.has(true) or (overdue[minute] and missed >= cadence.misses and not is_at_edge)
+    may_be_back = end < log_minutes
+      and flags(at => excused[at] and at <= minute and end - at <= cadence.interval + 1).has(true)
+    is_let_off = is_at_edge or may_be_back
+    not beats.has(true) or (overdue[minute] and missed >= cadence.misses and not is_let_off)
   })
 }
 

@@ -158,11 +158,13 @@ spec fn is_gap(vouched: [Span], gap: Span) -> Bool {
 }
 
 // Whether `minute` is in the gap, and enough of the gap's heartbeats were missed. Its first minute
-// is let off if excused time begins in the next.
+// is let off if excused time begins in the next. So is its end, from any excused time that could
+// have hidden the heartbeat before the one that arrived.
 spec fn is_silenced_by(gap: Span, excused: [Span], cadence: Cadence, minute: Int) -> Bool {
   gap.start <= minute < gap.end
     and count_missed(excused, cadence.interval, gap) >= cadence.misses
     and not (minute == gap.start and covers(excused, minute + 1) and not covers(excused, minute))
+    and every earlier in gap.end - cadence.interval - 1..minute + 1 { not covers(excused, earlier) }
 }
 
 // README.md's rule for a server or a store. One that was never heard is silent throughout.
@@ -305,10 +307,25 @@ fn find(vouched: Spans, excused: Spans, cadence: Cadence) -> Spans {
     // A heartbeat that was due in the minute before excused time may have been lost to it.
     is_at_edge = excused.has(gap.start + 1) and not excused.has(gap.start)
     start = if is_at_edge { gap.start + 1 } else { gap.start }
-    if start < gap.end { silences.push(Span { start, end: gap.end }) }
+    end = end_of_silence(gap, excused, cadence.interval)
+    if start < end { silences.push(Span { start, end }) }
   }
 
   Spans.of(silences)
+}
+
+// A sender that's heard within an interval of excused time may have recovered during it, so its
+// silence ends there. The extra minute is the partial one in which listening resumed.
+fn end_of_silence(gap: Span, excused: Spans, interval: Positive) -> Minute {
+  claim result <= gap.end
+  claim every minute in gap.start..gap.end {
+    (minute < result)
+      == every earlier in gap.end - interval - 1..minute + 1 { not covers(excused.list, earlier) }
+  }
+
+  from = max(earliest, gap.end - interval - 1)
+  run = excused.run_at(from)
+  if run.is_inside { from } else { min(run.until, gap.end) }
 }
 
 // Returns the minutes that are neither in `excused` nor next to it. A silence seldom begins or ends

@@ -48,6 +48,15 @@ test "a store that fails while the monitor is silent isn't blamed for the minute
   expect store("xxx........xx", "xxx........xx", "....xx.......").0 == "....xxxxxxx.."
 }
 
+test "a store that's heard within an interval of the monitor's return isn't blamed for the wait" {
+  expect store("xx........xx", "xx........xx", ".......xx...").0 == "..xxxxxx...."
+  expect store("xx.........x", "xx.........x", ".......xx...").0 == "..xxxxxxxxx."
+}
+
+test "a server that's heard within an interval of its store's return isn't blamed for the wait" {
+  expect store("xxxxxx...xxx", "xx........xx") == ("......xxx...", "..xxxxxx....")
+}
+
 test "a server that was never heard is silent, however short the log" {
   expect store("xxx", "...") == ("...", "xxx")
   expect store("...", "...").0 == "xxx"

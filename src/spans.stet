@@ -87,13 +87,14 @@ pub fn Spans.union(self, other: Spans) -> Spans {
   Spans.of(@list + other.list)
 }
 
-// Whether a minute is in a set, and the minute before which that's sure not to change.
+// Whether a minute is in a set, and the minute at which that next changes.
 pub data Run { is_inside: Bool, until: Minute }
 
 pub fn Spans.run_at(self, minute: Minute) -> Run {
   claim if minute < latest { result.until > minute }
   claim result.is_inside == covers(@list, minute)
   claim every later in minute..result.until { covers(@list, later) == result.is_inside }
+  claim if result.until < latest { covers(@list, result.until) != result.is_inside }
 
   next = @list.get(@count_ended_by(minute)) else return Run { is_inside: false, until: latest }
   if next.start <= minute {
