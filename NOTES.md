@@ -40,4 +40,4 @@ Nobody could be asked, so each has the answer that the program gives today.
 - The picture numbers the 20 incidents with the most stores, and then the most downtime. The printed report has them all.
 - Where marks overlap on a strip, an outage covers all others. Next come one server, maintenance and unknown, so a short unknown time may show only on the monitor's row.
 - Closed hours aren't shaded when the period is longer than about 100 days.
-- `--svg` is refused if it names one of the inputs.
+- `--svg` is refused if it names one of the inputs, even through a link or as the file that standard input is redirected from. A file that another program pipes in can't be recognized.

@@ -99,9 +99,11 @@ fn read_log(file: cli.FileOrDash, stores: [Store], cadence: Cadence) -> Heard {
 }
 
 fn refuse_to_replace_input(output: cli.File, options: Options) {
-  for input in [options.heartbeats.file(), options.stores, options.maintenance] {
-    if input is not some(file) { continue }
-    is_same = reading(file.text(), () => io.is_same_file(file.path(), output.path()))
+  // Standard input may be redirected from a file.
+  log: Path = options.heartbeats.path() else "/dev/stdin"
+  for input in [log, options.stores.path(), options.maintenance?.path()] {
+    if input is not some(path) { continue }
+    is_same = reading(output.text(), () => io.is_same_file(path, output.path()))
     if is_same { fail bad_option("--svg names one of the inputs") }
   }
 }
