@@ -180,6 +180,21 @@ test "a store that recovers while the monitor is silent isn't cut off when it co
   )
 }
 
+test "a monitor that keeps crashing for less than an interval isn't blamed on the stores"
+    with scenarios {
+  with_tool(() => {
+    write_file("log.csv", log_of([
+      ("monitor,", "xxx.xx.xx.xx.xxxxxxxxxxx"),
+      ("Ayr,a", "x..............x..x..x.."),
+      ("Oban,a", "x..............x..x..x.."),
+      ("Rye,a", ".x..x..x..x..x..x..x..x."),
+    ]))
+    printed = run_command("{usual} --interval 3").stdout
+    expect table_lines(printed, "Incident") == []
+    expect table_lines(printed, "Monitor silent") == ["2027-01-04 10:00 13m"]
+  })
+}
+
 test "the picture numbers 20 incidents, and the printed report has them all" with scenarios {
   with_tool(() => {
     write_file("log.csv", log_of([
