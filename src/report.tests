@@ -1,4 +1,4 @@
-// Compares one store of a report with the model, on faults that shrink to a small example.
+// Tests one store of a report, on faults that shrink to a small example.
 import time
 import ./model { flags, log_minutes }
 import ./picture
@@ -80,4 +80,40 @@ test "a report agrees with the model" (
   expect found.incidents.sum(one => one.downtime) == found.stores.sum(one => one.uptime().down)
   expect printout.render(found).contains(store.uptime().percentage())
   expect picture.render(found).contains(">{store.uptime().percentage()}<")
+}
+
+type Interval = Int where 1 <= it <= 15
+
+// The monitor works for `log_minutes`, and then crashes for at least the time between its own
+// heartbeats, and often less than the servers'. They all keep sending.
+test "a crash that the monitor's own heartbeats show is unknown time, and blamed on nobody" (
+  interval: Interval,
+  own_interval: Small,
+  phases: (Interval, Interval),
+  crashes: [(LogMinute, Small)],
+) {
+  is_down = List.filled_by(3 * log_minutes, minute => {
+    crashes.any(((start, extra)) => 0 <= minute - log_minutes - start < own_interval + extra - 1)
+  })
+
+  cadence = Cadence { interval, misses: 1 }
+  stores = chain.read_stores("store,region,hours\nAyr,N,24/7", Zone.new_utc())
+  var log = heartbeats.Reader.new(stores, cadence)
+  log.add_line("time,store,server")
+  for minute, is_lost in is_down {
+    if is_lost { continue }
+    at = time.format(calendar.moment_of(minute))
+    if minute % own_interval == 0 { log.add_line("{at},monitor,") }
+    if (minute + phases.0) % interval == 0 { log.add_line("{at},Ayr,a") }
+    if (minute + phases.1) % interval == 0 { log.add_line("{at},Ayr,b") }
+  }
+
+  period = span(0, is_down.size)
+  settings = Settings { period, clocks: Zone.new_utc(), cadence, together: 3 }
+  timeline = Report.of(stores, log.finish(), settings).stores[0].timeline
+  for minute, state in timeline.flat_map(one => List.filled(one.span.length(), one.state)) {
+    expect state is :healthy | :unknown
+    if is_down[minute] { expect state == :unknown }
+    if minute < log_minutes - own_interval { expect state == :healthy }
+  }
 }
