@@ -4,7 +4,7 @@
 Nobody could be asked, so each has the answer that the program gives today.
 
 - **Is a store that's down to one server available?** Yes: it can still trade. Only time when it's cut off is downtime.
-- **How is a silent monitor told from the whole chain being cut off?** From the stores' heartbeats alone it can't be, so time when nobody was heard is unknown. If the log also has the monitor's own heartbeats, a chain-wide outage is seen and counted.
+- **How is a silent monitor told from the whole chain being cut off?** From the stores' heartbeats alone it can't be, so time when nobody was heard is unknown. If the log also has the monitor's own heartbeats, at least as often as the servers', a chain-wide outage is seen and counted.
 - **How short is the shortest outage?** Three missed heartbeats in a row, unless `--misses` says otherwise. Fewer are taken for lost messages.
 - **Does a maintenance window hide all of its time?** No, only the minutes when a server was silent. Healthy minutes in a window still count as available.
 - **What makes an outage regional?** It takes at least two stores of one region, and at least half of them.
@@ -23,6 +23,7 @@ Nobody could be asked, so each has the answer that the program gives today.
 ## Other rules
 - Time before the log's first heartbeat and after its last is unknown.
 - Heartbeats outside the period are used too, so an outage that began earlier keeps its true start.
+- The monitor's own interval is the median gap between its own heartbeats, and applies from the first of them to the last. Everywhere else, "the interval" is the servers'.
 - A monitor that comes back for less than the interval plus two minutes is still taken to be silent.
 - A heartbeat that was due in the minute just before or after a silence of the monitor doesn't count as missed. After a silence, only whole intervals count.
 - A server is judged in the same way on time when its store was heard, so a store's outage doesn't also show as a failed server.

@@ -6,12 +6,12 @@ import csv
 import time
 import ./calendar
 import ./chain { BadInput, Store }
-import ./silences { Cadence, Servers }
+import ./silences { Cadence, Pulse, Servers }
 import ./spans { Minute, Span, Spans }
 
 // `any_heard` has the minutes in which the monitor logged anything. `stores` is in the order of the
 // list of stores.
-pub data Heard { any_heard: Spans, stores: List<Servers> }
+pub data Heard { any_heard: Spans, pulse: Pulse?, stores: List<Servers> }
 
 data Row { time: Text, store: Text, server: Text }
 Row is csv.Csv
@@ -24,6 +24,7 @@ pub type Reader {
   positions: Map<Text, Int>,
   servers: List<List<Server>>,
   minutes: Set<Minute> = Set(),
+  monitor_minutes: Set<Minute> = Set(),
 }
 
 pub fn Reader.new(stores: [Store], cadence: Cadence) -> Reader {
@@ -52,7 +53,10 @@ fn Reader.add_row(edit self, row: Row) {
     else fail @mistake("\"{row.time}\" isn't a time such as 2027-01-04T06:30:12Z")
   minute = calendar.minute_of(moment)
   _ = @minutes.add(minute)
-  if row.store == chain.monitor_name { return }
+  if row.store == chain.monitor_name {
+    _ = @monitor_minutes.add(minute)
+    return
+  }
 
   position = @positions.get(row.store) else fail @mistake("\"{row.store}\" isn't a listed store")
   if row.server.is_empty() { fail @mistake("the server has no name") }
@@ -72,6 +76,7 @@ pub fn Reader.finish(take self) -> Heard {
 
   Heard {
     any_heard: Spans.of(@minutes.map(minute => Span { start: minute, end: minute + 1 })),
+    pulse: Pulse.of(@monitor_minutes),
     stores: @servers.map(pair => Servers { a: vouched_for(pair, 0), b: vouched_for(pair, 1) }),
   }
 }

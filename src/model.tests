@@ -16,10 +16,20 @@ fn run_around(set: [Bool], minute: Int) -> (Int, Int) {
   (start, end)
 }
 
-pub fn unknown(heard: [Bool], interval: Int) -> List<Bool> {
+// `own` has the monitor's own heartbeats.
+pub fn unknown(heard: [Bool], own: [Bool], interval: Int) -> List<Bool> {
+  var waits = List<Int>()
+  for minute, is_sent in own {
+    if is_sent and own[minute + 1..].find(true) is some(skipped) { waits.push(skipped + 1) }
+  }
+
   quiet = flags(minute => {
     (start, end) = run_around(heard, minute)
-    not heard[minute] and (start == 0 or end == log_minutes or end - start >= interval)
+    is_overdue = own[..minute].has(true)
+      and own[minute..].has(true)
+      and 2 * waits.count(wait => wait <= end - start) > waits.size
+    is_long = start == 0 or end == log_minutes or end - start >= interval
+    not heard[minute] and (is_long or is_overdue)
   })
 
   flags(minute => {

@@ -35,7 +35,8 @@ spec fn is_reported(store: History, position: Int, found: [Incident], period: Sp
 pub fn Report.of(stores: [Store], heard: Heard, settings: Settings) -> Report {
   require heard.stores.size == stores.size
   spec span = settings.period
-  spec silent = Frozen.of(silences.of_monitor(heard.any_heard, settings.cadence.interval))
+  spec interval = settings.cadence.interval
+  spec silent = Frozen.of(silences.of_monitor(heard.any_heard, heard.pulse, interval))
   claim identical(result.settings, settings)
 
   // Every listed store has exactly one row.
@@ -66,7 +67,7 @@ pub fn Report.of(stores: [Store], heard: Heard, settings: Settings) -> Report {
   claim every minute: Int {
     covers(result.monitor_silent, minute)
       == (span.start <= minute < span.end
-        and silences.is_monitor_silent(heard.any_heard.list, settings.cadence.interval, minute))
+        and silences.is_monitor_silent(heard.any_heard.list, heard.pulse, interval, minute))
   }
 
   claim every shown in result.stores {
@@ -87,7 +88,7 @@ pub fn Report.of(stores: [Store], heard: Heard, settings: Settings) -> Report {
     == result.stores.sum(shown => length_where(shown.timeline, uptime.is_down))
 
   Settings { period, cadence, .. } = settings
-  monitor_silent = Frozen.of(silences.of_monitor(heard.any_heard, cadence.interval))
+  monitor_silent = Frozen.of(silences.of_monitor(heard.any_heard, heard.pulse, cadence.interval))
   histories = List.filled_by(stores.size, at => {
     History.of(stores[at], heard.stores[at], monitor_silent, cadence, period)
   })

@@ -61,7 +61,7 @@ test "a report agrees with the model" (
 
   found = Report.of(stores, log.finish(), settings)
 
-  unknown = model.unknown(flags(m => a[m] or b[m] or other[m] or own[m]), interval)
+  unknown = model.unknown(flags(m => a[m] or b[m] or other[m] or own[m]), own, interval)
   expected = model.store(a, b, unknown, planned, cadence).states
   store = found.stores[0]
   expect store.timeline.flat_map(segment => List.filled(segment.span.length(), segment.state))

@@ -145,7 +145,7 @@ pub data Expected { rows: List<Row>, incidents: List<Text>, silences: List<Text>
 
 pub fn Scene.expected(self) -> Expected {
   heard = flags(minute => @monitor_beats[minute] or @beats.any(beats => beats[minute]))
-  unknown = model.unknown(heard, @cadence.interval)
+  unknown = model.unknown(heard, @monitor_beats, @cadence.interval)
   var rows = List<Row>(), outages = List<model.Outage>()
   for at, shop in Shop.all {
     planned = flags(minute => @windows.any(window => window.reaches(shop) and window.has(minute)))

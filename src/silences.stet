@@ -29,49 +29,71 @@ pub data Servers { a: Spans, b: Spans }
 // These may overlap: a store that's cut off stays so through a silence of the monitor.
 pub data Silences { cut_off: Spans, either_server: Spans }
 
-// Whether `minute` is part of a whole interval in which nobody was heard.
-pub spec fn is_quiet(heard: [Span], interval: Int, minute: Int) -> Bool {
+// The monitor's own heartbeats usually come every `interval` minutes, from the first to the last.
+pub data Pulse { interval: Int, lasting: Span }
+
+// Takes the median gap, so that neither a crash nor a restart's early heartbeat sets the interval.
+pub fn Pulse.of(heartbeats: Set<Minute>) -> Pulse? {
+  minutes = heartbeats.keys().sorted()
+  if minutes.size < 2 { return none }
+  gaps = List.filled_by(minutes.size - 1, at => minutes[at + 1] - minutes[at]).sorted()
+  Pulse {
+    interval: gaps[gaps.size / 2],
+    lasting: Span { start: minutes[0], end: minutes[minutes.size - 1] },
+  }
+}
+
+// Whether `minute` is part of a whole interval in which nobody was heard. That's the servers'
+// interval, or the monitor's own while it has a pulse.
+pub spec fn is_quiet(heard: [Span], pulse: Pulse?, interval: Int, minute: Int) -> Bool {
   any quiet: Span {
     quiet.start <= minute < quiet.end
-      and quiet.end - quiet.start >= interval
       and avoids(heard, quiet)
+      and (quiet.end - quiet.start >= interval or skips_a_beat(quiet, pulse))
   }
+}
+
+spec fn skips_a_beat(quiet: Span, pulse: Pulse?) -> Bool {
+  pulse is some(own)
+    and quiet.end - quiet.start >= own.interval
+    and quiet.start < own.lasting.end
+    and own.lasting.start < quiet.end
 }
 
 // Whether `minute` is quiet, or there are quiet minutes on both sides of it with fewer than the
 // interval plus two minutes between them.
-pub spec fn is_monitor_silent(heard: [Span], interval: Int, minute: Int) -> Bool {
+pub spec fn is_monitor_silent(heard: [Span], pulse: Pulse?, interval: Int, minute: Int) -> Bool {
   any before: Minute {
     any after: Minute {
       before <= minute <= after
         and after - before - 1 < interval + 2
-        and is_quiet(heard, interval, before)
-        and is_quiet(heard, interval, after)
+        and is_quiet(heard, pulse, interval, before)
+        and is_quiet(heard, pulse, interval, after)
     }
   }
 }
 
 // Returns when the monitor wasn't listening, given the minutes in which it heard from anyone.
-pub fn of_monitor(heard: Spans, interval: Positive) -> Spans {
+pub fn of_monitor(heard: Spans, pulse: Pulse?, interval: Positive) -> Spans {
   // A whole interval without a heartbeat is always a silence, from its first minute to its last.
   claim every gap in heard.gaps() {
-    if gap.end - gap.start >= interval {
+    if gap.end - gap.start >= interval or skips_a_beat(gap, pulse) {
       every minute in gap.start..gap.end { covers(result.list, minute) }
     }
   }
 
   // No other time is, apart from the monitor's brief returns.
   claim every minute: Int {
-    covers(result.list, minute) == is_monitor_silent(heard.list, interval, minute)
+    covers(result.list, minute) == is_monitor_silent(heard.list, pulse, interval, minute)
   }
 
-  gaps = quiet_gaps(heard, interval)
+  gaps = quiet_gaps(heard, pulse, interval)
 
   // A brief return has a quiet minute on each side of it.
   prove every at in 1..gaps.size {
     if gaps[at].start - gaps[at - 1].end < interval + 2 {
       every minute in gaps[at - 1].end..gaps[at].start {
-        is_monitor_silent(heard.list, interval, minute)
+        is_monitor_silent(heard.list, pulse, interval, minute)
       }
     }
   } by {
@@ -81,10 +103,10 @@ pub fn of_monitor(heard: Spans, interval: Positive) -> Spans {
   Spans.of(gaps + brief_returns(gaps, interval))
 }
 
-fn quiet_gaps(heard: Spans, interval: Positive) -> List<Span> {
+fn quiet_gaps(heard: Spans, pulse: Pulse?, interval: Positive) -> List<Span> {
   claim are_apart(result)
   claim every minute: Int {
-    covers(result, minute) == is_quiet(heard.list, interval, minute)
+    covers(result, minute) == is_quiet(heard.list, pulse, interval, minute)
   }
 
   gaps = heard.gaps()
@@ -96,7 +118,10 @@ fn quiet_gaps(heard: Spans, interval: Positive) -> List<Span> {
     spans.lies_in_one(gaps, quiet)
   }
 
-  gaps.filter(gap => gap.length() >= interval)
+  gaps.filter(gap => {
+    gap.length() >= interval
+      or (pulse is some(own) and gap.length() >= own.interval and gap.clip(own.lasting) is not none)
+  })
 }
 
 // A monitor that keeps crashing hears a few heartbeats each time it starts. That says nothing about
@@ -158,8 +183,8 @@ spec fn is_gap(vouched: [Span], gap: Span) -> Bool {
 }
 
 // Whether `minute` is in the gap, and enough of the gap's heartbeats were missed. Its first minute
-// is let off if excused time begins in the next. So is its end, from any excused time that could
-// have hidden the heartbeat before the one that arrived.
+// is let off if excused time begins in the next. So is all that follows excused time, if the
+// gap ends within an interval of that.
 spec fn is_silenced_by(gap: Span, excused: [Span], cadence: Cadence, minute: Int) -> Bool {
   gap.start <= minute < gap.end
     and count_missed(excused, cadence.interval, gap) >= cadence.misses

@@ -1,7 +1,13 @@
 import ./sketches { marked, sketch_of, span }
 
+// An x is a store's heartbeat, and an o is the monitor's own.
 fn monitor(heard: Str, interval: Positive = 1) -> Text {
-  sketch_of(of_monitor(marked(heard), interval), heard.size)
+  var own = Set<Minute>()
+  for minute, mark in heard.bytes {
+    if mark == 'o' { _ = own.add(minute) }
+  }
+
+  sketch_of(of_monitor(marked(heard.replace("o", "x")), Pulse.of(own), interval), heard.size)
 }
 
 // Returns when the store was cut off, and when either server was silent.
@@ -17,6 +23,16 @@ test "the monitor is silent when nobody is heard for a whole interval" {
   expect monitor("..xxx.xxx...") == "xx...x...xxx"
   expect monitor("x..x..x...x..x..x", interval: 3) == ".......xxx......."
   expect monitor("....") == "xxxx"
+}
+
+test "the monitor's own interval is enough for a silence, from its first heartbeat to its last" {
+  expect monitor("x..x..ooooo.ooooo..x..x", interval: 3) == "...........x..........."
+  expect monitor("o.o.o.o.o..o.oo.o.o", interval: 3) == ".........xx........"
+  expect monitor("x..x..o..x..x", interval: 3) == "............."
+}
+
+test "the monitor's own heartbeats don't hide a silence, however seldom they come" {
+  expect monitor("oxxxoxxxo..xoxxxo") == ".........xx......"
 }
 
 test "a monitor that only comes back for a moment is still silent" {
@@ -66,10 +82,11 @@ type Interval = Int where 1 <= it <= 6
 type Second = Int where 0 <= it <= 3600
 
 // Listens for two hours to a store whose servers send on the dot, except while it's down. Other
-// stores fill every minute in which the monitor listens at all.
+// stores fill every minute in which the monitor listens at all, and so may its own heartbeats.
 fn listen(
   cadence: Cadence,
   phases: (Second, Second),
+  has_pulse: Bool,
   is_monitor_down: fn(Int) -> Bool,
   is_store_down: fn(Int) -> Bool,
 ) -> (Spans, Silences) {
@@ -83,23 +100,49 @@ fn listen(
     if (second + phases.1 * 5) % (cadence.interval * 60) == 0 { b.push(cadence.vouched_by(minute)) }
   }
 
-  monitor_silent = of_monitor(Spans.of(heard), cadence.interval)
+  pulse = if has_pulse { Pulse.of(Set.of(heard.map(one => one.start))) } else { none }
+  monitor_silent = of_monitor(Spans.of(heard), pulse, cadence.interval)
   (monitor_silent, of_store(Servers { a: Spans.of(a), b: Spans.of(b) }, monitor_silent, cadence))
 }
 
-// The monitor fails at any second, for any time, and the servers keep sending.
-test "a failing monitor never makes a working server look silent" (
+// Expects no blame for servers that keep sending. A failure is its start and four times its length.
+fn expect_no_blame(
   interval: Interval,
   phases: (Second, Second),
+  has_pulse: Bool,
   failures: [(Second, Second)],
 ) {
   (_, found) = listen(
     Cadence { interval, misses: 3 },
     phases,
+    has_pulse,
     second => failures.any(((start, length)) => start <= second < start + length / 4),
     _ => false,
   )
   expect found.cut_off.list.is_empty() and found.either_server.list.is_empty()
+}
+
+// The monitor fails at any second, for any time. A failure that takes no whole interval leaves the
+// same log as a lost heartbeat, and three of those could be a real outage. So only one is drawn.
+test "a failing monitor never makes a working server look silent" (
+  interval: Interval,
+  phases: (Second, Second),
+  has_pulse: Bool,
+  failures: [(Second, Second)],
+) {
+  needed = if has_pulse { 1 } else { interval }
+  var traceless = 0, kept = List<(Second, Second)>()
+  for (start, length) in failures {
+    leaves_trace = (start + length / 4) / 60 - start.ceil_div(60) >= needed
+    if not leaves_trace { traceless += 1 }
+    if leaves_trace or traceless == 1 { kept.push((start, length)) }
+  }
+
+  expect_no_blame(interval, phases, has_pulse, kept)
+}
+
+test "three crashes that each hide a heartbeat aren't an outage" {
+  expect_no_blame(3, (0, 0), has_pulse: true, failures: [(1, 720), (200, 644), (441, 400)])
 }
 
 // This goes by what really happened, and not by the rules. Heartbeats place an outage only to
@@ -108,14 +151,16 @@ test "however the monitor fails, a store is only blamed within an interval of a 
   interval: Interval,
   misses: Interval,
   phases: (Second, Second),
+  has_pulse: Bool,
   outage: (Second, Second),
   failures: [(Second, Second)],
 ) {
   (down, up) = (outage.0, outage.0 + outage.1 / 2)
-  noticeable = (interval + 1) * 60
+  noticeable = if has_pulse { 2 * 60 } else { (interval + 1) * 60 }
   (monitor_silent, found) = listen(
     Cadence { interval, misses },
     phases,
+    has_pulse,
     second => failures.any(((start, length)) => start <= second < start + noticeable + length / 2),
     second => down <= second < up,
   )
