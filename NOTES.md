@@ -27,7 +27,7 @@ Nobody could be asked, so each has the answer that the program gives today.
 - A monitor that comes back for less than the interval plus two minutes is still taken to be silent.
 - A heartbeat that was due in the minute just before or after a silence of the monitor doesn't count as missed. After a silence, only whole intervals count.
 - A server is judged in the same way on time when its store was heard, so a store's outage doesn't also show as a failed server.
-- If a store's first missed heartbeat was due in the minute before the monitor fell silent, it isn't cut off in that minute.
+- If a store's first missed heartbeat was due in the minute before the monitor fell silent, it isn't cut off in that minute. A store that was already cut off stays so.
 - A store that's heard at most an interval after the minute in which the monitor came back is taken to have recovered during the silence. So is a server that's heard that soon after its store came back.
 - A server or a listed store that the log never names is silent throughout. To excuse a store that hasn't opened yet, give it a maintenance window.
 - A row with an unlisted store, a third server or a bad time stops the run, with its line number.

@@ -69,6 +69,10 @@ test "a store that's heard within an interval of the monitor's return isn't blam
   expect store("xx.........x", "xx.........x", ".......xx...").0 == "..xxxxxxxxx."
 }
 
+test "a store that's already cut off stays so in the minute before the monitor's silence" {
+  expect store("xx......xxxx", "xx......xxxx", ".......x....").0 == "..xxxxx....."
+}
+
 test "a server that's heard within an interval of its store's return isn't blamed for the wait" {
   expect store("xxxxxx...xxx", "xx........xx") == ("......xxx...", "..xxxxxx....")
 }
@@ -167,7 +171,9 @@ test "however the monitor fails, a store is only blamed within an interval of a 
   for minute in 0..120 {
     is_blamed = found.cut_off.has(minute) or found.either_server.has(minute)
     if is_blamed and not monitor_silent.has(minute) {
-      expect down / 60 - interval <= minute < up / 60 + interval
+      // The monitor may have failed partway through the minute before its silence.
+      partial = if monitor_silent.has(minute + 1) { 1 } else { 0 }
+      expect down / 60 - interval <= minute < up / 60 + interval + partial
     }
   }
 }
