@@ -8,6 +8,13 @@ Nobody could be asked, so each has the answer that the program gives today.
 - **How short is the shortest outage?** Three missed heartbeats in a row, unless `--misses` says otherwise. Fewer are taken for lost messages.
 - **Does a maintenance window hide all of its time?** No, only the minutes when a server was silent. Healthy minutes in a window still count as available.
 - **What makes an outage regional?** It takes at least two stores of one region, and at least half of them.
+- **Should the monitor be required to log its own heartbeats?** They're optional. Without them, a crash that's shorter than `--interval` is taken for lost heartbeats, so a monitor that keeps crashing can still show as stores being cut off.
+- **Is a store down from the moment the monitor comes back, if it isn't heard again for long?** Yes, though it may have worked for up to an interval more. So a store whose planned work begins just after the monitor's return gets a short outage before its window.
+- **Should stores that recovered before `--from` count toward an incident's reach?** They don't. A regional outage that began earlier reads "Single store" if only one store is still cut off when the period begins.
+- **Should a heartbeat that's a few seconds late be forgiven?** No: times count in whole minutes, so one that slips into the next minute is missed. Two lost heartbeats and a late one are an outage, and with `--misses 1` the late one is enough.
+- **Should unknown time be painted over maintenance and one server?** It isn't. On a month's strip, ten unknown minutes beside a store's maintenance show only on the monitor's row.
+- **Should the report's times have an offset when the clocks go back?** They have none, so that night's 01:30 could be either.
+- **Should a column such as `Zone` or `timezone` be refused?** It's ignored like any other, so those stores' hours are read in `--zone` without a warning.
 
 ## Rules that must always hold
 1. Each store's minutes in all states add up exactly to the reporting period.
@@ -26,7 +33,7 @@ Nobody could be asked, so each has the answer that the program gives today.
 - The monitor's own interval is the median gap between its own heartbeats, and applies from the first of them to the last. Everywhere else, "the interval" is the servers'.
 - A monitor that comes back for less than the interval plus two minutes is still taken to be silent.
 - A heartbeat that was due in the minute just before or after a silence of the monitor doesn't count as missed. After a silence, only whole intervals count.
-- A server is judged in the same way on time when its store was heard, so a store's outage doesn't also show as a failed server.
+- A server is judged in the same way on time when its store was heard, so a store's outage doesn't also show as a failed server. With `--misses 1`, the server that's due first can still show as failed just before the outage.
 - If a store's first missed heartbeat was due in the minute before the monitor fell silent, it isn't cut off in that minute. A store that was already cut off stays so.
 - A store that's heard at most an interval after the minute in which the monitor came back is taken to have recovered during the silence. So is a server that's heard that soon after its store came back.
 - A server or a listed store that the log never names is silent throughout. To excuse a store that hasn't opened yet, give it a maintenance window.
