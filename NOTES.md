@@ -30,7 +30,7 @@ Nobody could be asked, so each has the answer that the program gives today.
 ## Other rules
 - Time before the log's first heartbeat and after its last is unknown.
 - Heartbeats outside the period are used too, so an outage that began earlier keeps its true start.
-- The monitor's own interval is the median gap between its own heartbeats, and applies from the first of them to the last. Everywhere else, "the interval" is the servers'.
+- The monitor's own interval is the median gap between its own heartbeats, and applies from the first of them to the last. So if they pause while few stores are heard, that time is unknown. Everywhere else, "the interval" is the servers'.
 - A monitor that comes back for less than the interval plus two minutes is still taken to be silent.
 - A heartbeat that was due in the minute just before or after a silence of the monitor doesn't count as missed. After a silence, only whole intervals count.
 - A server is judged in the same way on time when its store was heard, so a store's outage doesn't also show as a failed server. With `--misses 1`, the server that's due first can still show as failed just before the outage.
