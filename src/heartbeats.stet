@@ -6,7 +6,7 @@ import csv
 import time
 import ./calendar
 import ./chain { BadInput, Store }
-import ./silences { Cadence, Pulse, Servers }
+import ./silences { Cadence, Pulse, Server, Servers }
 import ./spans { Minute, Span, Spans }
 
 // `any_heard` has the minutes in which the monitor logged anything. `stores` is in the order of the
@@ -16,13 +16,13 @@ pub data Heard { any_heard: Spans, pulse: Pulse?, stores: List<Servers> }
 data Row { time: Text, store: Text, server: Text }
 Row is csv.Csv
 
-type Server { name: Text, vouched: List<Span> }
+type Sender { name: Text, vouched: List<Span> }
 
 pub type Reader {
   rows: csv.LineReader,
   cadence: Cadence,
   positions: Map<Text, Int>,
-  servers: List<List<Server>>,
+  servers: List<List<Sender>>,
   minutes: Set<Minute> = Set(),
   monitor_minutes: Set<Minute> = Set(),
 }
@@ -30,7 +30,7 @@ pub type Reader {
 pub fn Reader.new(stores: [Store], cadence: Cadence) -> Reader {
   var positions = Map<Text, Int>()
   for position, store in stores { positions[store.name] = position }
-  servers = List.filled(stores.size, List<Server>())
+  servers = List.filled(stores.size, List<Sender>())
   Reader { rows: csv.named_line_reader(','), cadence, positions, servers }
 }
 
@@ -64,7 +64,7 @@ fn Reader.add_row(edit self, row: Row) {
   if edit @servers[position].first_where(server => server.name == row.server) is some(server) {
     spans.add_to(edit server.vouched, vouched)
   } else if @servers[position].size < 2 {
-    @servers[position].push(Server { name: row.server, vouched: [vouched] })
+    @servers[position].push(Sender { name: row.server, vouched: [vouched] })
   } else {
     fail @mistake("\"{row.server}\" would be a third server in \"{row.store}\"")
   }
@@ -77,13 +77,14 @@ pub fn Reader.finish(take self) -> Heard {
   Heard {
     any_heard: Spans.of(@minutes.map(minute => Span { start: minute, end: minute + 1 })),
     pulse: Pulse.of(@monitor_minutes),
-    stores: @servers.map(pair => Servers { a: vouched_for(pair, 0), b: vouched_for(pair, 1) }),
+    stores: @servers.map(pair => Servers { a: server_at(pair, 0), b: server_at(pair, 1) }),
   }
 }
 
 // A server that the log never names was never heard.
-fn vouched_for(servers: [Server], position: Int) -> Spans {
-  if servers.get(position) is some(server) { Spans.of(server.vouched) } else { Spans.of([]) }
+fn server_at(senders: [Sender], position: Int) -> Server {
+  sender = senders.get(position) else return Server { name: none, vouched: Spans.of([]) }
+  Server { name: sender.name, vouched: Spans.of(sender.vouched) }
 }
 
 fn Reader.mistake(self, message: Str) -> BadInput { BadInput { line: @rows.line, message } }

@@ -25,8 +25,10 @@ test "rows may be repeated, out of order and at any offset" {
     """)
 
   expect heard.any_heard.list == [span(0, 1), span(2, 4), span(9, 10), span(20, 21)]
-  expect heard.stores.map(servers => (servers.a.list, servers.b.list))
+  expect heard.stores.map(servers => (servers.a.vouched.list, servers.b.vouched.list))
     == [([], []), ([span(0, 4), span(9, 11)], [span(3, 5)])]
+  expect heard.stores.map(servers => (servers.a.name, servers.b.name))
+    == [(none, none), ("till-1", "till-2")]
 }
 
 test "a mistake in the log is refused, with its line" {

@@ -23,11 +23,18 @@ pub fn Cadence.vouched_by(self, heartbeat: Minute) -> Span {
   Span { start: heartbeat, end: heartbeat + @interval }
 }
 
-// The minutes that the heartbeats of a store's two servers vouch for.
-pub data Servers { a: Spans, b: Spans }
+// `vouched` has the minutes that its heartbeats vouch for. It has no name if the log gives none.
+pub data Server { name: Text?, vouched: Spans }
 
-// These may overlap: a store that's cut off stays so through a silence of the monitor.
-pub data Silences { cut_off: Spans, either_server: Spans }
+pub data Servers { a: Server, b: Server }
+
+// The silences of a store and of each of its servers. These may overlap: a store that's cut off
+// stays so through a silence of the monitor.
+pub data Silences { cut_off: Spans, a: Spans, b: Spans }
+
+pub spec fn Silences.has_silent_server(self, minute: Int) -> Bool {
+  covers(@a.list, minute) or covers(@b.list, minute)
+}
 
 // The monitor's own heartbeats usually come every `interval` minutes, from the first to the last.
 pub data Pulse { interval: Int, lasting: Span }
@@ -225,75 +232,66 @@ pub spec fn is_ordinary_wait(vouched: [Span], excused: [Span], interval: Int, mi
 }
 
 pub fn of_store(servers: Servers, monitor_silent: Spans, cadence: Cadence) -> Silences {
+  spec a = servers.a.vouched.list
+  spec b = servers.b.vouched.list
+
   // A store is never cut off while a heartbeat from either server vouches for it.
   claim every minute: Int {
-    if covers(servers.a.list, minute) or covers(servers.b.list, minute) {
-      not covers(result.cut_off.list, minute)
-    }
+    if covers(a, minute) or covers(b, minute) { not covers(result.cut_off.list, minute) }
   }
 
   // Whatever happened before, a store that's heard as soon as a working one would be isn't blamed
   // for the wait, and nor are its servers.
   claim every minute: Int {
-    vouched = servers.a.list + servers.b.list
-    if is_ordinary_wait(vouched, monitor_silent.list, cadence.interval, minute) {
+    if is_ordinary_wait(a + b, monitor_silent.list, cadence.interval, minute) {
       not covers(result.cut_off.list, minute)
     }
   }
 
   claim every minute: Int {
     unheard = result.cut_off.list + monitor_silent.list
-    if is_ordinary_wait(servers.a.list, unheard, cadence.interval, minute)
-        and is_ordinary_wait(servers.b.list, unheard, cadence.interval, minute) {
-      not covers(result.either_server.list, minute)
-    }
+    not (is_ordinary_wait(a, unheard, cadence.interval, minute) and covers(result.a.list, minute))
+      and not (is_ordinary_wait(b, unheard, cadence.interval, minute)
+        and covers(result.b.list, minute))
   }
 
   // However heartbeats are counted, a long absence is never hidden.
   claim every stretch: Span {
-    if is_long_absence(stretch, servers.a.list + servers.b.list, monitor_silent.list, cadence) {
+    if is_long_absence(stretch, a + b, monitor_silent.list, cadence) {
       includes(result.cut_off.list, stretch)
     }
   }
 
   claim every stretch: Span {
     unheard = result.cut_off.list + monitor_silent.list
-    if is_long_absence(stretch, servers.a.list, unheard, cadence)
-        or is_long_absence(stretch, servers.b.list, unheard, cadence) {
-      includes(result.either_server.list, stretch)
-    }
+    (includes(result.a.list, stretch) or not is_long_absence(stretch, a, unheard, cadence))
+      and (includes(result.b.list, stretch) or not is_long_absence(stretch, b, unheard, cadence))
   }
 
   // A store is cut off exactly when its servers are silent as a pair.
   claim every minute in earliest..latest {
-    covers(result.cut_off.list, minute)
-      == is_silent(servers.a.list + servers.b.list, monitor_silent.list, cadence, minute)
+    covers(result.cut_off.list, minute) == is_silent(a + b, monitor_silent.list, cadence, minute)
   }
 
   // Each server is judged by the same rule, on the time when its store was heard.
   claim every minute in earliest..latest {
     unheard = result.cut_off.list + monitor_silent.list
-    covers(result.either_server.list, minute)
-      == (is_silent(servers.a.list, unheard, cadence, minute)
-        or is_silent(servers.b.list, unheard, cadence, minute))
+    covers(result.a.list, minute) == is_silent(a, unheard, cadence, minute)
+      and covers(result.b.list, minute) == is_silent(b, unheard, cadence, minute)
   }
 
-  either = servers.a.union(servers.b)
+  either = servers.a.vouched.union(servers.b.vouched)
   cut_off = find(either, monitor_silent, cadence)
   store_unheard = cut_off.union(monitor_silent)
   spec unheard = cut_off.list + monitor_silent.list
-  proof only_minutes_matter(
-    either.list,
-    servers.a.list + servers.b.list,
-    monitor_silent.list,
-    monitor_silent.list,
-    cadence,
-  )
-  proof only_minutes_matter(servers.a.list, servers.a.list, store_unheard.list, unheard, cadence)
-  proof only_minutes_matter(servers.b.list, servers.b.list, store_unheard.list, unheard, cadence)
-  a_silent = find(servers.a, store_unheard, cadence)
-  b_silent = find(servers.b, store_unheard, cadence)
-  Silences { cut_off, either_server: a_silent.union(b_silent) }
+  proof only_minutes_matter(either.list, a + b, monitor_silent.list, monitor_silent.list, cadence)
+  proof only_minutes_matter(a, a, store_unheard.list, unheard, cadence)
+  proof only_minutes_matter(b, b, store_unheard.list, unheard, cadence)
+  Silences {
+    cut_off,
+    a: find(servers.a.vouched, store_unheard, cadence),
+    b: find(servers.b.vouched, store_unheard, cadence),
+  }
 }
 
 // Returns the gaps in `vouched` in which too many heartbeats were missed. Those that were due in

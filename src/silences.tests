@@ -10,13 +10,17 @@ fn monitor(heard: Str, interval: Positive = 1) -> Text {
   sketch_of(of_monitor(marked(heard.replace("o", "x")), Pulse.of(own), interval), heard.size)
 }
 
+fn pair(a: Spans, b: Spans) -> Servers {
+  Servers { a: Server { name: "a", vouched: a }, b: Server { name: "b", vouched: b } }
+}
+
 // Returns when the store was cut off, and when either server was silent.
 fn store(a: Str, b: Str, monitor_silent: Str = "", interval: Positive = 1) -> (Text, Text) {
-  servers = Servers { a: marked(a, interval), b: marked(b, interval) }
+  servers = pair(marked(a, interval), marked(b, interval))
   outside_log = Spans.of([span(earliest, 0), span(a.size, latest)])
   found =
     of_store(servers, marked(monitor_silent).union(outside_log), Cadence { interval, misses: 3 })
-  (sketch_of(found.cut_off, a.size), sketch_of(found.either_server, a.size))
+  (sketch_of(found.cut_off, a.size), sketch_of(found.a.union(found.b), a.size))
 }
 
 test "the monitor is silent when nobody is heard for a whole interval" {
@@ -106,7 +110,7 @@ fn listen(
 
   pulse = if has_pulse { Pulse.of(Set.of(heard.map(one => one.start))) } else { none }
   monitor_silent = of_monitor(Spans.of(heard), pulse, cadence.interval)
-  (monitor_silent, of_store(Servers { a: Spans.of(a), b: Spans.of(b) }, monitor_silent, cadence))
+  (monitor_silent, of_store(pair(Spans.of(a), Spans.of(b)), monitor_silent, cadence))
 }
 
 // Expects no blame for servers that keep sending. A failure is its start and four times its length.
@@ -123,7 +127,7 @@ fn expect_no_blame(
     second => failures.any(((start, length)) => start <= second < start + length / 4),
     _ => false,
   )
-  expect found.cut_off.list.is_empty() and found.either_server.list.is_empty()
+  expect found.cut_off.list.is_empty() and found.a.list.is_empty() and found.b.list.is_empty()
 }
 
 // The monitor fails at any second, for any time. A failure that takes no whole interval leaves the
@@ -169,7 +173,7 @@ test "however the monitor fails, a store is only blamed within an interval of a 
     second => down <= second < up,
   )
   for minute in 0..120 {
-    is_blamed = found.cut_off.has(minute) or found.either_server.has(minute)
+    is_blamed = found.cut_off.has(minute) or found.a.has(minute) or found.b.has(minute)
     if is_blamed and not monitor_silent.has(minute) {
       // The monitor may have failed partway through the minute before its silence.
       partial = if monitor_silent.has(minute + 1) { 1 } else { 0 }

@@ -39,7 +39,7 @@ pub data Segment { span: Span, state: State, is_open: Bool }
 pub spec fn is_borne_out(segment: Segment, minute: Int, evidence: Evidence) -> Bool {
   is_unknown = covers(evidence.monitor_silent.list, minute)
   is_cut_off = covers(evidence.silences.cut_off.list, minute)
-  is_silent = is_cut_off or covers(evidence.silences.either_server.list, minute)
+  is_silent = is_cut_off or evidence.silences.has_silent_server(minute)
   is_planned = covers(evidence.maintenance.list, minute)
   segment.is_open == covers(evidence.open.list, minute) and match segment.state {
     :unknown => is_unknown
@@ -54,7 +54,7 @@ pub spec fn is_borne_out(segment: Segment, minute: Int, evidence: Evidence) -> B
 pub spec fn Evidence.state_at(self, minute: Int) -> State {
   is_cut_off = covers(@silences.cut_off.list, minute)
   if covers(@monitor_silent.list, minute) { return :unknown }
-  if not is_cut_off and not covers(@silences.either_server.list, minute) { return :healthy }
+  if not is_cut_off and not @silences.has_silent_server(minute) { return :healthy }
   if covers(@maintenance.list, minute) {
     :maintenance
   } else if is_cut_off {
@@ -104,14 +104,20 @@ pub fn Evidence.segment_at(self, start: Minute, limit: Minute) -> Segment {
 
   monitor = @monitor_silent.run_at(start)
   store = @silences.cut_off.run_at(start)
-  server = @silences.either_server.run_at(start)
+  a = @silences.a.run_at(start)
+  b = @silences.b.run_at(start)
   planned = @maintenance.run_at(start)
   open = @open.run_at(start)
-  silence_changes = min(monitor.until, min(store.until, server.until))
+  silence_changes = min(min(monitor.until, store.until), min(a.until, b.until))
   plan_changes = min(planned.until, open.until)
   Segment {
     span: Span { start, end: min(limit, min(silence_changes, plan_changes)) },
-    state: state_for(monitor.is_inside, store.is_inside, server.is_inside, planned.is_inside),
+    state: state_for(
+      monitor.is_inside,
+      store.is_inside,
+      a.is_inside or b.is_inside,
+      planned.is_inside,
+    ),
     is_open: open.is_inside,
   }
 }

@@ -13,7 +13,8 @@ test "every mix of evidence gives one state, which is in lower case while the st
     monitor_silent: Frozen.of(marked("........xxxxxxxx....")),
     silences: Silences {
       cut_off: marked("..xx..xx..xx..xx..x."),
-      either_server: marked(".x.x.x.x.x.x.x.x.x.."),
+      a: marked(".x.x...x.x...x.x...."),
+      b: marked("...x.x.x...x.x...x.."),
     },
     maintenance: marked("....xxxx....xxxx...."),
     open: marked("xxxxxxxxxxxxxxxx...x"),
