@@ -234,8 +234,8 @@ fn outage_in(silence: Span, evidence: Evidence, period: Span) -> Outage? {
   }
 
   part = try silence.clip(period)
-  extent = try cut_off_extent(evidence, part)
-  whole = cut_off_extent(evidence, silence) else panic("part of the silence is cut off")
+  extent = try extent_of(:cut_off, evidence, part)
+  whole = extent_of(:cut_off, evidence, silence) else panic("part of the silence is cut off")
   reported = evidence.timeline(part)
   proof uptime.figures_count_minutes(reported, evidence, part)
   Outage {
@@ -246,17 +246,17 @@ fn outage_in(silence: Span, evidence: Evidence, period: Span) -> Outage? {
   }
 }
 
-// Returns the span from the first minute of `window` that's cut off, through the last.
-fn cut_off_extent(evidence: Evidence, window: Span) -> Span? {
+// Returns the span from the first minute of `window` that's in `state`, through the last.
+pub fn extent_of(state: State, evidence: Evidence, window: Span) -> Span? {
   claim if result is some(extent) {
     window.start <= extent.start
       and extent.end <= window.end
-      and evidence.is_cut_off_at(extent.start)
-      and evidence.is_cut_off_at(extent.end - 1)
+      and evidence.state_at(extent.start) == state
+      and evidence.state_at(extent.end - 1) == state
   }
 
   claim every minute in window.start..window.end {
-    if evidence.is_cut_off_at(minute) {
+    if evidence.state_at(minute) == state {
       result is some(extent) and extent.start <= minute < extent.end
     }
   }
@@ -264,15 +264,15 @@ fn cut_off_extent(evidence: Evidence, window: Span) -> Span? {
   segments = evidence.timeline(window)
   proof timeline.in_order(segments, window)
   prove every minute in window.start..window.end {
-    if evidence.is_cut_off_at(minute) {
+    if evidence.state_at(minute) == state {
       any segment in segments {
-        segment.state == :cut_off and segment.span.start <= minute < segment.span.end
+        segment.state == state and segment.span.start <= minute < segment.span.end
       }
     }
   }
 
-  first = try segments.first_where(segment => segment.state == :cut_off)
-  last = try segments.last_where(segment => segment.state == :cut_off)
+  first = try segments.first_where(segment => segment.state == state)
+  last = try segments.last_where(segment => segment.state == state)
   Span { start: first.span.start, end: last.span.end }
 }
 

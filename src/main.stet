@@ -9,6 +9,7 @@ import ./chain { BadInput, Store }
 import ./heartbeats { Heard }
 import ./picture
 import ./printout
+import ./repairs { Repairs }
 import ./report { Report, Settings }
 import ./silences { Cadence, Positive }
 import ./spans { Minute, Span }
@@ -25,6 +26,7 @@ data Options {
   interval: Positive = 1,  // the minutes between a server's heartbeats
   misses: Positive = 3,  // how many missed heartbeats in a row make a silence
   together: u32?,  // how far apart an incident's outages may begin (default: the interval + 2)
+  faults: Bool,  // also list the servers that failed, and those that aren't back
 }
 
 Options is cli.Cli {
@@ -108,10 +110,10 @@ fn refuse_to_replace_input(output: cli.File, options: Options) {
   }
 }
 
-fn print(found: Report) {
-  claim if succeeds { io.printed() == printout.render(found).bytes }
+fn print(found: Report, repairs: Repairs?) {
+  claim if succeeds { io.printed() == printout.render(found, repairs).bytes }
 
-  io.with_stdout(add => add(printout.render(found)))
+  io.with_stdout(add => add(printout.render(found, repairs)))
 }
 
 fn run(options: Options) {
@@ -130,20 +132,25 @@ fn run(options: Options) {
   // What's printed and what's drawn are that report, unchanged.
   claim before picture.render(shown) { last Report.of returned found and identical(found, shown) }
   claim if succeeds and options.svg is not none { picture.render returned _ }
-  claim before printout.render(shown) { last Report.of returned found and identical(found, shown) }
-  claim if succeeds { last Report.of returned found and print(found) returned _ }
+  claim before printout.render(shown, _) {
+    last Report.of returned found and identical(found, shown)
+  }
+
+  claim if succeeds { last Report.of returned found and print(found, _) returned _ }
 
   settings = read_settings(options)
   if options.svg is some(file) { refuse_to_replace_input(file, options) }
   stores = read_chain(options, settings.clocks)
-  found = Report.of(stores, read_log(options.heartbeats, stores, settings.cadence), settings)
+  heard = read_log(options.heartbeats, stores, settings.cadence)
+  found = Report.of(stores, heard, settings)
+  repairs = if options.faults { Repairs.of(stores, heard, found) } else { none }
   if options.svg is some(file) {
     io.save_or_print(file.path(), add => add(picture.render(found))) catch e {
       fail Failure { trouble: :unwritable, message: "the picture wasn't saved: {e}" }
     }
   }
 
-  print(found) catch e {
+  print(found, repairs) catch e {
     fail Failure { trouble: :unwritable, message: "the report is incomplete: {e}" }
   }
 }

@@ -211,7 +211,7 @@ test "the picture numbers 20 incidents, and the printed report has them all" wit
 }
 
 // Runs the tool on a scene, and passes on what the model expects, what's printed and the picture.
-fn with_scene(seed: u64, compare: fn(scenes.Expected, Str, Str)) {
+fn with_scene(seed: u64, flags: Str, compare: fn(scenes.Expected, Str, Str)) {
   var rng = random.new(seed)
   scene = Scene.draw(edit rng)
   log = scene.log_file(edit rng)
@@ -220,17 +220,34 @@ fn with_scene(seed: u64, compare: fn(scenes.Expected, Str, Str)) {
     write_file("windows.csv", scene.maintenance_file())
     write_file("log.csv", log)
     files = "log.csv --stores stores.csv --maintenance windows.csv --svg out.svg"
-    printed = run_command("{files} {scene.options()}").stdout
+    printed = run_command("{files} {scene.options()}{flags}").stdout
     compare(scene.expected(), printed, read_file("out.svg") else panic("it wasn't saved"))
   })
 }
 
 test "every store, incident and silence that's printed agrees with the model" (seed: u64)
     with scenarios {
-  with_scene(seed, (expected, printed, _) => {
+  with_scene(seed, "", (expected, printed, _) => {
     expect table_lines(printed, "Store").sorted() == expected.rows.map(row => row.line()).sorted()
     expect table_lines(printed, "Incident") == expected.incidents
     expect table_lines(printed, "Monitor silent") == expected.silences
+  })
+}
+
+test "every fault that's printed agrees with the model" (seed: u64) with scenarios {
+  with_scene(seed, " --faults", (expected, printed, _) => {
+    not_back = expected.faults.count(line => line.contains("not back"))
+    summary = "\nServer faults: {expected.faults.size}, not back: {not_back}\n"
+    (_, some(tables)) = printed.cut_text(summary) else panic("there's no {summary}")
+    expect table_lines(tables.trim(), "Store") == expected.faults
+  })
+}
+
+test "--faults only adds to the end of the report" (seed: u64) with scenarios {
+  var plain = ""
+  with_scene(seed, "", (_, printed, _) => { plain = printed })
+  with_scene(seed, " --faults", (_, printed, _) => {
+    expect printed.starts_with("{plain}\nServer faults: ")
   })
 }
 
@@ -245,7 +262,7 @@ table legend_for(state: State, is_open: Bool) -> Str {
 }
 
 test "the picture shows each minute in the color of the model's state" (seed: u64) with scenarios {
-  with_scene(seed, (expected, printed, svg) => {
+  with_scene(seed, "", (expected, printed, svg) => {
     seen = viewer.look_at(svg)
     expect seen.strips.map(strip => strip.labels[0])
       == table_lines(printed, "Store").map(line => "{line.cut(' ').0}")

@@ -62,7 +62,9 @@ fn silent(beats: [Bool], excused: [Bool], cadence: Cadence) -> List<Bool> {
 }
 
 // `is_silent` is about the whole store, and stays true through maintenance and unknown time.
-pub data Store { states: List<State>, is_silent: List<Bool> }
+pub data Store { states: List<State>, is_silent: List<Bool>, servers: List<Server> }
+
+pub data Server { beats: List<Bool>, is_silent: List<Bool> }
 
 pub fn store(a: [Bool], b: [Bool], is_unknown: [Bool], planned: [Bool], cadence: Cadence) -> Store {
   cut_off = silent(flags(minute => a[minute] or b[minute]), is_unknown, cadence)
@@ -74,7 +76,8 @@ pub fn store(a: [Bool], b: [Bool], is_unknown: [Bool], planned: [Bool], cadence:
     if planned[minute] { :maintenance } else if cut_off[minute] { :cut_off } else { :one_server }
   })
 
-  Store { states, is_silent: cut_off }
+  servers = [Server { beats: a, is_silent: a_silent }, Server { beats: b, is_silent: b_silent }]
+  Store { states, is_silent: cut_off, servers }
 }
 
 // `minutes` has those that are cut off in the period.
@@ -93,6 +96,46 @@ pub fn Store.outages(self, position: Int, from: Int, until: Int) -> List<Outage>
     }
 
     cut_off.clear()
+  }
+
+  found
+}
+
+// `minutes` has those on one server in the period.
+pub data Fault {
+  store: Int,
+  server: Text,
+  began: Int,
+  is_by: Bool,
+  heard_again: Int?,
+  minutes: List<Int>,
+  cut_off: Int,
+}
+
+// Each heartbeat ends a fault, and so does the end of the log. Nothing else does.
+pub fn Store.faults(self, position: Int, names: [Text], from: Int, until: Int) -> List<Fault> {
+  var found = List<Fault>()
+  for at, server in @servers {
+    var alone = List<Int>()
+    for minute in 0..=log_minutes {
+      if @states.get(minute) == :one_server and server.is_silent[minute] { alone.push(minute) }
+      if server.beats.get(minute) == false { continue }
+      minutes = alone.filter(one => from <= one < until)
+      if not minutes.is_empty() {
+        began = alone[0]
+        found.push(Fault {
+          store: position,
+          server: if server.beats.has(true) { names[at] } else { "(unnamed)" },
+          began,
+          is_by: began == 0 or @states[began - 1] is :unknown | :cut_off,
+          heard_again: if minute < log_minutes { minute } else { none },
+          minutes,
+          cut_off: @states[max(began, from)..min(minute, until)].count(one => one == :cut_off),
+        })
+      }
+
+      alone.clear()
+    }
   }
 
   found

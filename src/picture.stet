@@ -218,7 +218,7 @@ fn incident_key(report: Report, shown: [Callout], top: Int) -> (Html, Int) {
     y = top + (line + 1) * row_height + baseline
     lines.push("""
       {badge(incident, callout.position, margin + 9, y - 4)}
-      <text x="{margin + 170}" y="{y}" text-anchor="end">{report.describe_start(incident)}</text>
+      <text x="{margin + 170}" y="{y}" text-anchor="end">{report.describe_start(incident.began, incident.is_start_seen)}</text>
       <text x="{margin + 270}" y="{y}" text-anchor="end">{format_length(incident.extent.length())}</text>
       <text x="{margin + 290}" y="{y}">{unicode.truncate(incident.reach.describe(), 70)}<tspan dx="12" fill="{faint_ink}">{some_names(report, incident)}</tspan></text>
 

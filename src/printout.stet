@@ -1,13 +1,15 @@
 // Writes a report as plain text.
 import unicode
 import ./calendar { format_length }
+import ./repairs { Repairs }
 import ./report { Report }
 import ./timeline { State }
 
-pub fn render(report: Report) -> Text {
+pub fn render(report: Report, repairs: Repairs? = none) -> Text {
   var sections: List<Text> = ["{report.describe_period()}\n", minutes_table(report)]
   if not report.incidents.is_empty() { sections.push(incidents_table(report)) }
   if not report.monitor_silent.is_empty() { sections.push(monitor_silences(report)) }
+  if repairs is some(listed) { sections.append(repair_sections(report, listed)) }
   sections.join("\n")
 }
 
@@ -32,7 +34,7 @@ fn incidents_table(report: Report) -> Text {
   for at, incident in report.incidents {
     rows.push([
       "{at + 1}",
-      report.describe_start(incident),
+      report.describe_start(incident.began, incident.is_start_seen),
       format_length(incident.extent.length()),
       "{incident.downtime}",
       incident.reach.describe(),
@@ -50,4 +52,30 @@ fn monitor_silences(report: Report) -> Text {
   }
 
   unicode.format_table(rows, [:left, :right])
+}
+
+fn repair_sections(report: Report, repairs: Repairs) -> List<Text> {
+  not_back = repairs.faults.count(fault => not fault.is_back())
+  var sections: List<Text> = ["Server faults: {repairs.faults.size}, not back: {not_back}\n"]
+  if not repairs.faults.is_empty() { sections.push(faults_table(report, repairs)) }
+  sections
+}
+
+fn faults_table(report: Report, repairs: Repairs) -> Text {
+  var rows: List<List<Text>> = [
+    ["Store", "Server", "Began", "Heard again", "One server", "Open", "Cut off"],
+  ]
+  for fault in repairs.faults {
+    rows.push([
+      report.stores[fault.store].name,
+      fault.server,
+      report.describe_start(fault.began, fault.is_start_seen),
+      if fault.heard_again is some(minute) { report.time(minute) } else { "not back" },
+      "{fault.one_server}",
+      "{fault.open}",
+      "{fault.cut_off}",
+    ])
+  }
+
+  unicode.format_table(rows, [:left, :left, :left, :left, :right, :right, :right])
 }

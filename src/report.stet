@@ -111,6 +111,6 @@ pub fn Report.describe_period(self) -> Text {
   "{@time(period.start)} until {@time(period.end)}, {place} ({period.length().with_noun("minute", "minutes")})"
 }
 
-pub fn Report.describe_start(self, incident: Incident) -> Text {
-  if incident.is_start_seen { @time(incident.began) } else { "by {@time(incident.began)}" }
+pub fn Report.describe_start(self, began: Minute, is_seen: Bool) -> Text {
+  if is_seen { @time(began) } else { "by {@time(began)}" }
 }

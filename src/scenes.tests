@@ -141,16 +141,22 @@ pub fn Scene.log_file(self, edit rng: random.Rng) -> Text {
 pub data Row { name: Text, region: Text, states: List<State>, is_open: List<Bool> }
 
 // Lines have one space between their words, and rows are in the order of the stores file.
-pub data Expected { rows: List<Row>, incidents: List<Text>, silences: List<Text> }
+pub data Expected {
+  rows: List<Row>,
+  incidents: List<Text>,
+  silences: List<Text>,
+  faults: List<Text>,
+}
 
 pub fn Scene.expected(self) -> Expected {
   heard = flags(minute => @monitor_beats[minute] or @beats.any(beats => beats[minute]))
   unknown = model.unknown(heard, @monitor_beats, @cadence.interval)
-  var rows = List<Row>(), outages = List<model.Outage>()
+  var rows = List<Row>(), outages = List<model.Outage>(), faults = List<model.Fault>()
   for at, shop in Shop.all {
     planned = flags(minute => @windows.any(window => window.reaches(shop) and window.has(minute)))
     store = model.store(@beats[2 * at], @beats[2 * at + 1], unknown, planned, @cadence)
     outages.append(store.outages(at, @from, @until))
+    faults.append(store.faults(at, ["till-0", "till-1"], @from, @until))
     rows.push(Row {
       name: shop.name,
       region: shop.region,
@@ -167,7 +173,18 @@ pub fn Scene.expected(self) -> Expected {
   }
 
   incidents = List.filled_by(groups.size, at => "{at + 1} {@describe(groups[at])}")
-  Expected { rows, incidents, silences }
+  faults.sort_by(fault => (fault.began, fault.store, fault.server[..]))
+  listed = faults.filter(one => one.heard_again is none)
+    + faults.filter(one => one.heard_again is not none)
+  Expected { rows, incidents, silences, faults: listed.map(fault => @describe_fault(fault)) }
+}
+
+fn Scene.describe_fault(self, fault: model.Fault) -> Text {
+  shop = Shop.all[fault.store]
+  began = (if fault.is_by { "by " } else { "" }) + @time(fault.began)
+  back: Text = if fault.heard_again is some(minute) { @time(minute) } else { "not back" }
+  open = fault.minutes.count(minute => @is_open(shop, minute))
+  "{shop.name} {fault.server} {began} {back} {fault.minutes.size} {open} {fault.cut_off}"
 }
 
 fn Scene.describe(self, group: [model.Outage]) -> Text {
