@@ -1,6 +1,7 @@
 // Groups outages that began together, and says how far each group reached.
 part proofs/incidents
 
+import ./grouping { is_grouping }
 import ./history { History, Outage }
 import ./spans { Minute, Span }
 
@@ -24,16 +25,6 @@ data Member { store: Int, outage: Outage }
 spec fn members_of(stores: [History]) -> [Member] {
   range_list(0, stores.size)
     .flat_map(at => stores[at].outages.map(outage => Member { store: at, outage }))
-}
-
-// Whether every outage is in exactly one group, and the groups are in order. Outages that began in
-// the same minute can't be in different groups.
-spec fn is_grouping(groups: [List<Member>], members: [Member], together: Int) -> Bool {
-  is_permutation(groups.flat_map(one => one), members)
-    and every one in groups { one.size > 0 and began_together(one, together) }
-    and every i in 0..groups.size {
-      every j in i + 1..groups.size { began_before(groups[i], groups[j]) }
-    }
 }
 
 // Whether the incident's figures and its list of stores are exactly those of `members`.
@@ -60,7 +51,7 @@ pub spec fn Incident.includes(self, store: Int, outage: Outage) -> Bool {
 
 pub spec fn are_incidents_of(incidents: [Incident], stores: [History], together: Int) -> Bool {
   any groups: List<List<Member>> {
-    is_grouping(groups, members_of(stores), together)
+    is_grouping(groups, members_of(stores), together, member => member.outage.began)
       and groups.size == incidents.size
       and every at, incident in incidents { incident.summarizes(groups[at]) }
   } and every incident in incidents { incident.reach.fits(incident.stores, stores) }
@@ -82,7 +73,7 @@ pub fn find(stores: [History], together: Size) -> List<Incident> {
 
   region_sizes = count_regions(stores)
   members = list_members(stores)
-  groups = group(members, together)
+  groups = grouping.group(members, together, member => member.outage.began)
   found = groups.map(one => summarize(one, stores, region_sizes))
   proof nothing_is_lost(found, groups, members)
   found
@@ -109,80 +100,6 @@ fn list_members(stores: [History]) -> List<Member> {
   }
 
   members
-}
-
-fn group(members: [Member], together: Size) -> List<List<Member>> {
-  claim is_grouping(result, members, together)
-
-  sorted = members.sorted_by(member => member.outage.began)
-  starts = sorted.map(member => member.outage.began)
-  breaks = choose_breaks(starts, together)
-  var groups = List<List<Member>>(), start = 0
-  while start < sorted.size {
-    invariant 0 <= start <= sorted.size and groups.flat_map(one => one) == sorted[..start]
-    invariant every one in groups { one.size > 0 and began_together(one, together) }
-    invariant every one in groups {
-      every member in one { start == sorted.size or member.outage.began < starts[start] }
-    }
-
-    invariant every i in 0..groups.size {
-      every j in i + 1..groups.size { began_before(groups[i], groups[j]) }
-    }
-
-    var end = start + 1
-    while end < sorted.size and joins(starts[end], starts[start], breaks, together) {
-      invariant start < end <= sorted.size
-        and joins(starts[end - 1], starts[start], breaks, together)
-
-      end += 1
-    }
-
-    groups.push(sorted[start..end])
-    start = end
-  }
-
-  groups
-}
-
-// Whether an outage that began at `minute` goes in the group that began at `first`.
-fn joins(minute: Minute, first: Minute, breaks: Set<Minute>, together: Size) -> Bool {
-  minute == first or (minute - first <= together and not breaks.has(minute))
-}
-
-spec fn began_before(earlier: [Member], later: [Member]) -> Bool {
-  every a in earlier {
-    every b in later { a.outage.began < b.outage.began }
-  }
-}
-
-spec fn began_together(members: [Member], together: Int) -> Bool {
-  every a in members {
-    every b in members { a.outage.began - b.outage.began <= together }
-  }
-}
-
-// Returns the minutes at which a group begins. The fullest windows of `together` minutes are taken
-// first, so that a stray failure just before a large incident can't split it.
-fn choose_breaks(starts: [Minute], together: Size) -> Set<Minute> {
-  // A window is its size, negated so that the fullest comes first, and its first position.
-  windows = List.filled_by(starts.size, first => {
-    (first - starts.partition_point(start => start - starts[first] <= together), first)
-  })
-
-  var queue = Heap.of(windows, (a, b) => a < b)
-  var is_taken = List.filled(starts.size, false), breaks = Set<Minute>()
-  while queue.pop((a, b) => a < b) is some((negated_size, first)) {
-    if is_taken[first] { continue }
-    end = first - negated_size
-    if is_taken[first..end].find(true) is some(free) {
-      queue.push((-free, first), (a, b) => a < b)
-    } else {
-      for at in first..end { is_taken[at] = true }
-      _ = breaks.add(starts[first])
-    }
-  }
-
-  breaks
 }
 
 fn summarize(members: [Member], stores: [History], region_sizes: Map<Text, Int>) -> Incident {
