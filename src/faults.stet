@@ -23,6 +23,8 @@ const unnamed = "(unnamed)"
 
 pub fn Fault.is_back(self) -> Bool { @heard_again is not none }
 
+pub fn count_not_back(faults: [Fault]) -> Int { faults.count(fault => not fault.is_back()) }
+
 pub fn of_store(store: Int, servers: Servers, evidence: Evidence, period: Span) -> List<Fault> {
   of_server(store, servers.a, evidence.silences.a, evidence, period)
     + of_server(store, servers.b, evidence.silences.b, evidence, period)

@@ -141,7 +141,7 @@ spec fn is_regional(region: Text, affected: [Int], stores: [History]) -> Bool {
   hit >= 2 and 2 * hit >= stores.count(store => store.region == region)
 }
 
-spec fn Reach.fits(self, affected: [Int], stores: [History]) -> Bool {
+pub spec fn Reach.fits(self, affected: [Int], stores: [History]) -> Bool {
   is_partial = affected.size != 1 and affected.size != stores.size
   match self {
     :single_store => affected.size == 1
@@ -153,13 +153,13 @@ spec fn Reach.fits(self, affected: [Int], stores: [History]) -> Bool {
   }
 }
 
-spec fn are_region_sizes(sizes: Map<Text, Int>, stores: [History]) -> Bool {
+pub spec fn are_region_sizes(sizes: Map<Text, Int>, stores: [History]) -> Bool {
   every region: Text {
     (sizes.get(region) else 0) == stores.count(store => store.region == region)
   }
 }
 
-fn count_regions(stores: [History]) -> Map<Text, Int> {
+pub fn count_regions(stores: [History]) -> Map<Text, Int> {
   claim are_region_sizes(result, stores)
 
   var sizes = Map<Text, Int>()
@@ -167,7 +167,7 @@ fn count_regions(stores: [History]) -> Map<Text, Int> {
   sizes
 }
 
-fn reach_of(affected: [Int], stores: [History], region_sizes: Map<Text, Int>) -> Reach {
+pub fn reach_of(affected: [Int], stores: [History], region_sizes: Map<Text, Int>) -> Reach {
   claim if are_region_sizes(region_sizes, stores) { result.fits(affected, stores) }
 
   if affected.size == 1 { return :single_store }

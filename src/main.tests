@@ -234,12 +234,14 @@ test "every store, incident and silence that's printed agrees with the model" (s
   })
 }
 
-test "every fault that's printed agrees with the model" (seed: u64) with scenarios {
+test "every fault and shared fault that's printed agrees with the model" (seed: u64)
+    with scenarios {
   with_scene(seed, " --faults", (expected, printed, _) => {
     not_back = expected.faults.count(line => line.contains("not back"))
     summary = "\nServer faults: {expected.faults.size}, not back: {not_back}\n"
     (_, some(tables)) = printed.cut_text(summary) else panic("there's no {summary}")
     expect table_lines(tables.trim(), "Store") == expected.faults
+    expect table_lines(tables.trim(), "Shared") == expected.shared
   })
 }
 

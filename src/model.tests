@@ -141,13 +141,17 @@ pub fn Store.faults(self, position: Int, names: [Text], from: Int, until: Int) -
   found
 }
 
-// Takes the fullest window of outages until none is left. Of two as full, it takes the earlier.
-pub fn incidents(outages: [Outage], together: Int) -> List<List<Outage>> {
-  var left = outages.sorted_by(one => one.began), groups = List<List<Outage>>()
+// Takes the fullest window of outages or faults until none is left, and the earlier of two as full.
+pub fn groups_of<T: Copy + Equal>(
+  members: [T],
+  together: Int,
+  began: fn(T) -> Int,
+) -> List<List<T>> {
+  var left = members.sorted_by(began), groups = List<List<T>>()
   while not left.is_empty() {
-    var fullest = List<Outage>()
+    var fullest = List<T>()
     for first in left {
-      window = left.filter(one => 0 <= one.began - first.began <= together)
+      window = left.filter(one => 0 <= began(one) - began(first) <= together)
       if window.size > fullest.size { fullest = window }
     }
 
@@ -155,7 +159,7 @@ pub fn incidents(outages: [Outage], together: Int) -> List<List<Outage>> {
     groups.push(fullest)
   }
 
-  groups.sorted_by(group => group[0].began)
+  groups.sorted_by(group => began(group[0]))
 }
 
 // Each list has the region of every store that it's about.

@@ -1,6 +1,7 @@
 // Writes a report as plain text.
 import unicode
 import ./calendar { format_length }
+import ./faults { count_not_back }
 import ./repairs { Repairs }
 import ./report { Report }
 import ./timeline { State }
@@ -55,16 +56,18 @@ fn monitor_silences(report: Report) -> Text {
 }
 
 fn repair_sections(report: Report, repairs: Repairs) -> List<Text> {
-  not_back = repairs.faults.count(fault => not fault.is_back())
+  not_back = count_not_back(repairs.faults)
   var sections: List<Text> = ["Server faults: {repairs.faults.size}, not back: {not_back}\n"]
   if not repairs.faults.is_empty() { sections.push(faults_table(report, repairs)) }
+  if not repairs.shared.is_empty() { sections.push(shared_table(report, repairs)) }
   sections
 }
 
 fn faults_table(report: Report, repairs: Repairs) -> Text {
   var rows: List<List<Text>> = [
-    ["Store", "Server", "Began", "Heard again", "One server", "Open", "Cut off"],
+    ["Store", "Server", "Began", "Heard again", "One server", "Open", "Cut off", "Shared"],
   ]
+  numbers = repairs.shared_numbers()
   for fault in repairs.faults {
     rows.push([
       report.stores[fault.store].name,
@@ -74,8 +77,25 @@ fn faults_table(report: Report, repairs: Repairs) -> Text {
       "{fault.one_server}",
       "{fault.open}",
       "{fault.cut_off}",
+      if numbers.get(fault.began) is some(number) { "{number}" } else { "-" },
     ])
   }
 
-  unicode.format_table(rows, [:left, :left, :left, :left, :right, :right, :right])
+  unicode.format_table(rows, [:left, :left, :left, :left, :right, :right, :right, :right])
+}
+
+fn shared_table(report: Report, repairs: Repairs) -> Text {
+  var rows: List<List<Text>> = [["Shared", "Began", "Faults", "Not back", "Reach", "Stores"]]
+  for at, one in repairs.shared {
+    rows.push([
+      "{at + 1}",
+      report.describe_start(one.began, one.is_start_seen),
+      "{one.faults.size}",
+      "{count_not_back(one.faults)}",
+      one.reach.describe(),
+      one.stores.map(store => report.stores[store].name).join(", "),
+    ])
+  }
+
+  unicode.format_table(rows, [:right, :left, :right, :right])
 }

@@ -146,6 +146,7 @@ pub data Expected {
   incidents: List<Text>,
   silences: List<Text>,
   faults: List<Text>,
+  shared: List<Text>,
 }
 
 pub fn Scene.expected(self) -> Expected {
@@ -165,7 +166,8 @@ pub fn Scene.expected(self) -> Expected {
     })
   }
 
-  groups = model.incidents(outages, @together else (@cadence.interval + 2))
+  together = @together else (@cadence.interval + 2)
+  groups = model.groups_of(outages, together, outage => outage.began)
   var silences = List<Text>(), start = @from
   for run in unknown[@from..@until].chunks_by(is_unknown => is_unknown) {
     if run[0] { silences.push("{@time(start)} {length(run.size)}") }
@@ -176,7 +178,19 @@ pub fn Scene.expected(self) -> Expected {
   faults.sort_by(fault => (fault.began, fault.store, fault.server[..]))
   listed = faults.filter(one => one.heard_again is none)
     + faults.filter(one => one.heard_again is not none)
-  Expected { rows, incidents, silences, faults: listed.map(fault => @describe_fault(fault)) }
+  shared = model
+    .groups_of(faults, together, fault => fault.began)
+    .filter(group => group.any(fault => fault.store != group[0].store))
+  Expected {
+    rows,
+    incidents,
+    silences,
+    faults: listed.map(fault => {
+      number = shared.find_where(group => group.has(fault)).map(at => "{at + 1}") else "-"
+      "{@describe_fault(fault)} {number}"
+    }),
+    shared: List.filled_by(shared.size, at => "{at + 1} {@describe_shared(shared[at])}"),
+  }
 }
 
 fn Scene.describe_fault(self, fault: model.Fault) -> Text {
@@ -185,6 +199,15 @@ fn Scene.describe_fault(self, fault: model.Fault) -> Text {
   back: Text = if fault.heard_again is some(minute) { @time(minute) } else { "not back" }
   open = fault.minutes.count(minute => @is_open(shop, minute))
   "{shop.name} {fault.server} {began} {back} {fault.minutes.size} {open} {fault.cut_off}"
+}
+
+fn Scene.describe_shared(self, group: [model.Fault]) -> Text {
+  is_by = group.any(fault => fault.began == group[0].began and fault.is_by)
+  began = (if is_by { "by " } else { "" }) + @time(group[0].began)
+  not_back = group.count(fault => fault.heard_again is none)
+  hit = Shop.all.filter(shop => group.any(fault => fault.store == Int(shop)))
+  reach = model.reach(regions_of(hit), regions_of(Shop.all))
+  "{began} {group.size} {not_back} {reach} {hit.map(shop => shop.name).join(", ")}"
 }
 
 fn Scene.describe(self, group: [model.Outage]) -> Text {
