@@ -130,7 +130,10 @@ fn run(options: Options) {
   }
 
   // What's printed and what's drawn are that report, unchanged.
-  claim before picture.render(shown) { last Report.of returned found and identical(found, shown) }
+  claim before picture.render(shown, _) {
+    last Report.of returned found and identical(found, shown)
+  }
+
   claim if succeeds and options.svg is not none { picture.render returned _ }
   claim before printout.render(shown, _) {
     last Report.of returned found and identical(found, shown)
@@ -145,7 +148,7 @@ fn run(options: Options) {
   found = Report.of(stores, heard, settings)
   repairs = if options.faults { Repairs.of(stores, heard, found) } else { none }
   if options.svg is some(file) {
-    io.save_or_print(file.path(), add => add(picture.render(found))) catch e {
+    io.save_or_print(file.path(), add => add(picture.render(found, repairs))) catch e {
       fail Failure { trouble: :unwritable, message: "the picture wasn't saved: {e}" }
     }
   }

@@ -283,6 +283,34 @@ test "the picture shows each minute in the color of the model's state" (seed: u6
   })
 }
 
+test "--faults names each server that isn't back on its row, and changes no mark" (seed: u64)
+    with scenarios {
+  var plain = ""
+  with_scene(seed, "", (_, _, svg) => { plain = svg })
+  with_scene(seed, " --faults", (expected, _, svg) => {
+    (before, after) = (viewer.look_at(plain), viewer.look_at(svg))
+    expect after.monitor == before.monitor and after.strips.size == before.strips.size
+    for at, strip in before.strips {
+      row = expected.rows.first_where(one => one.name == strip.labels[0])
+        else panic("it has no row")
+      expect after.strips[at].labels == strip.labels + row.not_back.map(name => "{name} not back")
+      expect after.strips[at].has_marks_of(strip)
+    }
+  })
+}
+
+test "the picture grows to fit a long server name, which is escaped" with scenarios {
+  with_tool(() => {
+    name = "<{"W".repeat(300)}>"
+    write_file("log.csv", log_of([("Ayr,a", "x".repeat(24)), ("Ayr,{name}", "xxxx")]))
+    _ = run_command("{usual} --faults --svg out.svg")
+    seen = viewer.look_at(read_file("out.svg") else panic("it wasn't saved"))
+    [tag] = seen.tags else panic("expected one")
+    expect tag.text == "&lt;{"W".repeat(300)}&gt; not back"
+    expect tag.length >= 7 * name.size and tag.left + tag.length < seen.width
+  })
+}
+
 test "three minutes of a year can be seen, with maintenance and a silent monitor beside them"
     with scenarios {
   with_tool(() => {

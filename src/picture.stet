@@ -1,11 +1,13 @@
 // Draws a report as SVG.
 import markup
+import printf
 import unicode
 import ./axis
 import ./calendar { format_length }
 import ./callouts { Callout }
 import ./history { History }
 import ./incidents { Incident }
+import ./repairs { Repairs }
 import ./report { Report }
 import ./spans { Span, Spans }
 import ./strip { Layers }
@@ -29,6 +31,8 @@ const margin = 24
 const row_height = 22
 const baseline = 15  // Of text, from the top of its row.
 const axis_top = 104
+const tag_gap = 14  // Between a row's figures and its tag.
+const tag_padding = 6
 
 // Where the columns begin. The names' columns grow to fit the longest.
 data Columns { region: Int, strip: Int, figures: Int, end: Int }
@@ -46,8 +50,9 @@ fn text_width(text: Str) -> Int {
   8 * unicode.display_width(text) + 3 * text.bytes.count(b => b is 'A'..='Z' | 'm' | 'w')
 }
 
-pub fn render(report: Report) -> Text {
+pub fn render(report: Report, repairs: Repairs? = none) -> Text {
   columns = Columns.of(report)
+  warnings = not_back_warnings(report, repairs)
   monitor_top = axis_top + row_height
   shown = callouts.choose(report.incidents, report.settings.period)
   lanes = shown.map(callout => callout.lane + 1).max() else 0
@@ -55,10 +60,12 @@ pub fn render(report: Report) -> Text {
   bottom = stores_top + report.rows.size * row_height
   var rows = List<Html>()
   for row, position in report.rows {
-    rows.push(store_row(report.stores[position], report, columns, stores_top + row * row_height))
+    top = stores_top + row * row_height
+    rows.push(store_row(report.stores[position], warnings[position], report, columns, top))
   }
 
-  width = columns.end + margin
+  widest = warnings.filter_map(warning => warning.map(text => tag_gap + tag_width(text))).max()
+  width = columns.end + (widest else 0) + margin
   (key, key_height) = incident_key(report, shown, bottom + margin)
   height = bottom + margin + key_height
   page: Html = """
@@ -126,7 +133,7 @@ fn monitor_row(report: Report, columns: Columns, top: Int) -> Html {
     """
 }
 
-fn store_row(store: History, report: Report, columns: Columns, top: Int) -> Html {
+fn store_row(store: History, warning: Text?, report: Report, columns: Columns, top: Int) -> Html {
   layers = Layers.of(store.timeline, report.settings.period)
 
   // Outages come last, so that nothing is ever painted over one.
@@ -144,6 +151,7 @@ fn store_row(store: History, report: Report, columns: Columns, top: Int) -> Html
   minutes = State.all.map(state => "{state.title}: {store.minutes(state)} min").join(", ")
   (color, weight) = if uptime.down > 0 { (Paint.downtime.color, 700) } else { (ink, 400) }
   downtime = if uptime.down > 0 { format_length(uptime.down) } else { "–" }
+  flag: Html = if warning is some(text) { tag(text, columns.end + tag_gap, 0) } else { "" }
   """
     <g transform="translate(0 {top})">
     <title>{store.name}. {minutes}</title>
@@ -151,9 +159,35 @@ fn store_row(store: History, report: Report, columns: Columns, top: Int) -> Html
     <text x="{columns.region}" y="{baseline}" fill="{faint_ink}">{store.region}</text>
     {Html.join(painted)}
     <text x="{columns.figures + 90}" y="{baseline}" text-anchor="end" fill="{color}" font-weight="{weight}">{uptime.percentage()}</text>
-    <text x="{columns.end}" y="{baseline}" text-anchor="end" fill="{faint_ink}">{downtime}</text>
+    <text x="{columns.end}" y="{baseline}" text-anchor="end" fill="{faint_ink}">{downtime}</text>{flag}
     </g>
 
+    """
+}
+
+// Returns what to say at the end of each store's row, in the order of the list of stores.
+fn not_back_warnings(report: Report, repairs: Repairs?) -> List<Text?> {
+  var missing = List.filled(report.stores.size, List<Text>())
+  if repairs is some(listed) {
+    for fault in listed.faults {
+      if not fault.is_back() {
+        missing[fault.store].push(printf.replace_control_chars(fault.server))
+      }
+    }
+  }
+
+  missing.map(names => if names.is_empty() { none } else { "{names.join(", ")} not back" })
+}
+
+fn tag_width(text: Str) -> Int { 8 * unicode.display_width(text) + 2 * tag_padding }
+
+// Draws text on a box in the color of one server. A fixed-width font nearly fills the box, and
+// `textLength` makes it fit exactly, whichever letters and font it has.
+fn tag(text: Str, x: Int, top: Int) -> Html {
+  width = tag_width(text)
+  """
+    <rect x="{x}" y="{top + 2}" width="{width}" height="18" rx="3" fill="{Paint.one_server.color}"/>
+    <text x="{x + tag_padding}" y="{top + baseline}" font-family="monospace" font-weight="bold" textLength="{width - 2 * tag_padding}" lengthAdjust="spacingAndGlyphs">{text}</text>
     """
 }
 

@@ -138,7 +138,13 @@ pub fn Scene.log_file(self, edit rng: random.Rng) -> Text {
 
 // What a store's row should show. `states` and `is_open` have an item for each minute of the
 // period.
-pub data Row { name: Text, region: Text, states: List<State>, is_open: List<Bool> }
+pub data Row {
+  name: Text,
+  region: Text,
+  states: List<State>,
+  is_open: List<Bool>,
+  not_back: List<Text>,
+}
 
 // Lines have one space between their words, and rows are in the order of the stores file.
 pub data Expected {
@@ -163,6 +169,9 @@ pub fn Scene.expected(self) -> Expected {
       region: shop.region,
       states: store.states[@from..@until],
       is_open: flags(minute => @is_open(shop, minute))[@from..@until],
+      not_back: faults
+        .filter(one => one.store == at and one.heard_again is none)
+        .map(one => one.server),
     })
   }
 

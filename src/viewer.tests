@@ -5,7 +5,14 @@ data Mark { color: Text, left: Int, width: Int, top: Int, bottom: Int }
 // `marks` is in the order that they're painted.
 pub type Strip { pub readonly labels: List<Text>, marks: List<Mark> }
 
+pub fn Strip.has_marks_of(self, other: Strip) -> Bool { @marks == other.marks }
+
+// Text that's fitted to a length.
+pub data Tag { text: Text, left: Int, length: Int }
+
 pub type Picture {
+  pub readonly width: Int,
+  pub readonly tags: List<Tag>,
   legend: Map<Text, Text>,  // The label of each color.
   pub readonly monitor: Strip,
   pub readonly strips: List<Strip>,
@@ -43,7 +50,14 @@ fn read_strip(group: Str) -> Strip {
 pub fn look_at(svg: Str) -> Picture {
   swatches = elements(svg, "<rect ").filter(rect => rect.contains(`width="14"`))
   rows = elements(svg, "<g transform=").map(group => read_strip(group.cut_text("</g>").0))
+  fitted = elements(svg, "<text ").filter(text => text.contains("textLength="))
   Picture {
+    width: number(between(svg, ` width="`, `"`)),
+    tags: fitted.map(text => Tag {
+      text: between(text, ">", "<"),
+      left: number(between(text, `x="`, `"`)),
+      length: number(between(text, `textLength="`, `"`)),
+    }),
     legend: Map.of(swatches, swatch => {
       (between(swatch, `fill="`, `"`), between(elements(swatch, "<text ")[0], ">", "<"))
     }),
