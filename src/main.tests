@@ -299,6 +299,30 @@ test "--faults names each server that isn't back on its row, and changes no mark
   })
 }
 
+test "the picture lists the 20 shared faults with the most stores, and the earliest of equals"
+    with scenarios {
+  with_tool(() => {
+    write_file("log.csv", log_of([
+      ("Ayr,a", "x".repeat(60)),
+      ("Ayr,b", "x.".repeat(29) + "xx"),
+      ("Oban,a", "x".repeat(60)),
+      ("Oban,b", "x.".repeat(29) + "xx"),
+      ("Rye,a", "x".repeat(60)),
+      ("Rye,b", "x".repeat(57) + ".xx"),
+    ]))
+    hour = usual.replace("10:24", "11:00")
+    printed = run_command("{hour} --misses 1 --together 0 --faults --svg out.svg").stdout
+    svg = read_file("out.svg") else panic("it wasn't saved")
+    expect table_lines(printed, "Shared").size == 29
+    expect svg.contains(">The 20 of 29 shared server faults with the most stores.")
+    expect viewer.look_at(svg).tags.map(tag => tag.text)
+      == List.filled_by(19, at => "Shared {at + 1}") + ["Shared 29"]
+    last = svg.cut_text(">Shared 29<").1 else panic("it's listed")
+    expect [">2027-01-04 10:57<", ">3 stores<", ">Whole chain<"].all(text => last.contains(text))
+    expect svg.count(">Regional: North<") == 19 and not svg.contains("<circle")
+  })
+}
+
 test "the picture grows to fit a long server name, which is escaped" with scenarios {
   with_tool(() => {
     name = "<{"W".repeat(300)}>"

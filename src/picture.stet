@@ -33,6 +33,8 @@ const baseline = 15  // Of text, from the top of its row.
 const axis_top = 104
 const tag_gap = 14  // Between a row's figures and its tag.
 const tag_padding = 6
+const max_reach_columns = 70
+const max_shared_faults = 20
 
 // Where the columns begin. The names' columns grow to fit the longest.
 data Columns { region: Int, strip: Int, figures: Int, end: Int }
@@ -67,7 +69,8 @@ pub fn render(report: Report, repairs: Repairs? = none) -> Text {
   widest = warnings.filter_map(warning => warning.map(text => tag_gap + tag_width(text))).max()
   width = columns.end + (widest else 0) + margin
   (key, key_height) = incident_key(report, shown, bottom + margin)
-  height = bottom + margin + key_height
+  (shared, shared_height) = shared_key(report, repairs, bottom + margin + key_height)
+  height = bottom + margin + key_height + shared_height
   page: Html = """
     <svg xmlns="http://www.w3.org/2000/svg" width="{width}" height="{height}" viewBox="0 0 {width} {height}" font-family="Helvetica, Arial, sans-serif" font-size="13" fill="{ink}">
     <title>Store server uptime</title>
@@ -79,7 +82,7 @@ pub fn render(report: Report, repairs: Repairs? = none) -> Text {
     {headings(columns, stores_top)}
     {monitor_row(report, columns, monitor_top)}
     {pins(report, shown, columns, stores_top)}
-    {rows}{key}</svg>
+    {rows}{key}{shared}</svg>
 
     """
   page.xml()
@@ -254,7 +257,7 @@ fn incident_key(report: Report, shown: [Callout], top: Int) -> (Html, Int) {
       {badge(incident, callout.position, margin + 9, y - 4)}
       <text x="{margin + 170}" y="{y}" text-anchor="end">{report.describe_start(incident.began, incident.is_start_seen)}</text>
       <text x="{margin + 270}" y="{y}" text-anchor="end">{format_length(incident.extent.length())}</text>
-      <text x="{margin + 290}" y="{y}">{unicode.truncate(incident.reach.describe(), 70)}<tspan dx="12" fill="{faint_ink}">{some_names(report, incident)}</tspan></text>
+      <text x="{margin + 290}" y="{y}">{unicode.truncate(incident.reach.describe(), max_reach_columns)}<tspan dx="12" fill="{faint_ink}">{some_names(report, incident)}</tspan></text>
 
       """)
   }
@@ -266,4 +269,38 @@ fn some_names(report: Report, incident: Incident) -> Text {
   names = incident.stores.map(store => report.stores[store].name).join(", ")
   listed = unicode.truncate(names, 60)
   if incident.stores.size > 1 { "{incident.stores.size} stores: {listed}" } else { listed }
+}
+
+// Lists the shared faults with the most stores, with tags where incidents have round badges.
+// Returns the list and its height.
+fn shared_key(report: Report, repairs: Repairs?, top: Int) -> (Html, Int) {
+  some(Repairs { shared, .. }) = repairs else return ("", 0)
+  if shared.is_empty() { return ("", 0) }
+
+  largest_first = List.filled_by(shared.size, at => at).sorted_by(at => -shared[at].stores.size)
+  shown = largest_first.first_items(max_shared_faults).sorted()
+  heading = if shown.size < shared.size {
+    "The {shown.size} of {shared.size} shared server faults with the most stores. The printed report has them all."
+  } else {
+    "Shared server faults"
+  }
+
+  var lines: List<Html> = [
+    "<text x='{margin}' y='{top + baseline}' font-weight='bold'>{heading}</text>\n",
+  ]
+  left = margin + tag_width("Shared {shared.size}")
+  for line, position in shown {
+    one = shared[position]
+    line_top = top + (line + 1) * row_height
+    y = line_top + baseline
+    lines.push("""
+      {tag("Shared {position + 1}", margin, line_top)}
+      <text x="{left + 150}" y="{y}" text-anchor="end">{report.describe_start(one.began, one.is_start_seen)}</text>
+      <text x="{left + 250}" y="{y}" text-anchor="end">{one.stores.size} stores</text>
+      <text x="{left + 270}" y="{y}">{unicode.truncate(one.reach.describe(), max_reach_columns)}</text>
+
+      """)
+  }
+
+  (Html.join(lines), lines.size * row_height + margin)
 }
