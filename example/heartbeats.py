@@ -24,6 +24,9 @@ FAULTS = [
     ("York", "ab", at(SAT, 9, 30), 75),  # These three share a carrier.
     ("Truro", "ab", at(SAT, 9, 31), 70),
     ("Aberdeen", "ab", at(SAT, 9, 31), 90),
+    ("Bristol", "b", at(FRI, 14, 20), 10_000),  # A server that never comes back.
+    ("Scotland", "a", at(SAT, 2, 0), 380),  # An update stops a server in each store that gets it.
+    ("Plymouth", "a", at(SAT, 2, 2), 520),
 ]
 MONITOR_SILENT = range(at(THU, 9, 20), at(THU, 13, 5))
 

@@ -1,6 +1,6 @@
-<svg xmlns="http://www.w3.org/2000/svg" width="1441" height="820" viewBox="0 0 1441 820" font-family="Helvetica, Arial, sans-serif" font-size="13" fill="#1f2630">
+<svg xmlns="http://www.w3.org/2000/svg" width="1547" height="888" viewBox="0 0 1547 888" font-family="Helvetica, Arial, sans-serif" font-size="13" fill="#1f2630">
 <title>Store server uptime</title>
-<rect width="1441" height="820" fill="#fff"/>
+<rect width="1547" height="888" fill="#fff"/>
 <text x="24" y="38" font-size="22" font-weight="bold">Store server uptime</text>
 <text x="24" y="60" fill="#626b78">2027-01-04 00:00 until 2027-01-11 00:00, Europe/London (10,080 minutes)</text>
 <rect x="219" y="76" width="14" height="14" fill="#a3d1bc"/>
@@ -90,10 +90,10 @@
 <text x="1417" y="15" text-anchor="end" fill="#626b78">4h 50m</text>
 </g>
 <g transform="translate(0 288)">
-<title>Aberdeen. Healthy: 9765 min, One server: 0 min, Cut off: 90 min, Maintenance: 0 min, Unknown: 225 min</title>
+<title>Aberdeen. Healthy: 9385 min, One server: 380 min, Cut off: 90 min, Maintenance: 0 min, Unknown: 225 min</title>
 <text x="24" y="15">Aberdeen</text>
 <text x="123" y="15" fill="#626b78">Scotland</text>
-<path fill='#a3d1bc' d='M219 4h1008V18h-1008z'/><path fill='#dcede5' d='M219 4h42V18h-42zM351 4h54V18h-54zM495 4h54V18h-54zM639 4h54V18h-54zM783 4h54V18h-54zM927 4h54V18h-54zM1071 4h54V18h-54zM1215 4h12V18h-12z'/><path fill='#9a9ea6' d='M707 4h23V18h-23z'/><path fill='#e8808a' d='M996 1h10V21h-10z'/><path fill='#b3141f' d='M996 1h10V21h-10z'/>
+<path fill='#a3d1bc' d='M219 4h1008V18h-1008z'/><path fill='#dcede5' d='M219 4h42V18h-42zM351 4h54V18h-54zM495 4h54V18h-54zM639 4h54V18h-54zM783 4h54V18h-54zM927 4h54V18h-54zM1071 4h54V18h-54zM1215 4h12V18h-12z'/><path fill='#9a9ea6' d='M707 4h23V18h-23z'/><path fill='#f0a81e' d='M951 10h38V18h-38z'/><path fill='#e8808a' d='M996 1h10V21h-10z'/><path fill='#b3141f' d='M996 1h10V21h-10z'/>
 <text x="1317" y="15" text-anchor="end" fill="#b3141f" font-weight="700">98.51%</text>
 <text x="1417" y="15" text-anchor="end" fill="#626b78">1h 30m</text>
 </g>
@@ -146,34 +146,34 @@
 <text x="1417" y="15" text-anchor="end" fill="#626b78">–</text>
 </g>
 <g transform="translate(0 442)">
-<title>Dundee. Healthy: 7355 min, One server: 2500 min, Cut off: 0 min, Maintenance: 0 min, Unknown: 225 min</title>
+<title>Dundee. Healthy: 6975 min, One server: 2880 min, Cut off: 0 min, Maintenance: 0 min, Unknown: 225 min</title>
 <text x="24" y="15">Dundee</text>
 <text x="123" y="15" fill="#626b78">Scotland</text>
-<path fill='#a3d1bc' d='M219 4h1008V18h-1008z'/><path fill='#dcede5' d='M219 4h42V18h-42zM351 4h54V18h-54zM495 4h54V18h-54zM639 4h54V18h-54zM783 4h54V18h-54zM927 4h54V18h-54zM1071 4h54V18h-54zM1215 4h12V18h-12z'/><path fill='#9a9ea6' d='M707 4h23V18h-23z'/><path fill='#f0a81e' d='M331 10h250V18h-250z'/>
+<path fill='#a3d1bc' d='M219 4h1008V18h-1008z'/><path fill='#dcede5' d='M219 4h42V18h-42zM351 4h54V18h-54zM495 4h54V18h-54zM639 4h54V18h-54zM783 4h54V18h-54zM927 4h54V18h-54zM1071 4h54V18h-54zM1215 4h12V18h-12z'/><path fill='#9a9ea6' d='M707 4h23V18h-23z'/><path fill='#f0a81e' d='M331 10h250V18h-250zM951 10h38V18h-38z'/>
 <text x="1317" y="15" text-anchor="end" fill="#1f2630" font-weight="400">100.00%</text>
 <text x="1417" y="15" text-anchor="end" fill="#626b78">–</text>
 </g>
 <g transform="translate(0 464)">
-<title>Edinburgh. Healthy: 9855 min, One server: 0 min, Cut off: 0 min, Maintenance: 0 min, Unknown: 225 min</title>
+<title>Edinburgh. Healthy: 9475 min, One server: 380 min, Cut off: 0 min, Maintenance: 0 min, Unknown: 225 min</title>
 <text x="24" y="15">Edinburgh</text>
 <text x="123" y="15" fill="#626b78">Scotland</text>
-<path fill='#a3d1bc' d='M219 4h1008V18h-1008z'/><path fill='#9a9ea6' d='M707 4h23V18h-23z'/>
+<path fill='#a3d1bc' d='M219 4h1008V18h-1008z'/><path fill='#9a9ea6' d='M707 4h23V18h-23z'/><path fill='#f0a81e' d='M951 10h38V18h-38z'/>
 <text x="1317" y="15" text-anchor="end" fill="#1f2630" font-weight="400">100.00%</text>
 <text x="1417" y="15" text-anchor="end" fill="#626b78">–</text>
 </g>
 <g transform="translate(0 486)">
-<title>Glasgow. Healthy: 9855 min, One server: 0 min, Cut off: 0 min, Maintenance: 0 min, Unknown: 225 min</title>
+<title>Glasgow. Healthy: 9475 min, One server: 380 min, Cut off: 0 min, Maintenance: 0 min, Unknown: 225 min</title>
 <text x="24" y="15">Glasgow</text>
 <text x="123" y="15" fill="#626b78">Scotland</text>
-<path fill='#a3d1bc' d='M219 4h1008V18h-1008z'/><path fill='#dcede5' d='M219 4h42V18h-42zM357 4h48V18h-48zM501 4h48V18h-48zM645 4h48V18h-48zM789 4h48V18h-48zM951 4h30V18h-30zM1095 4h36V18h-36zM1215 4h12V18h-12z'/><path fill='#9a9ea6' d='M707 4h23V18h-23z'/>
+<path fill='#a3d1bc' d='M219 4h1008V18h-1008z'/><path fill='#dcede5' d='M219 4h42V18h-42zM357 4h48V18h-48zM501 4h48V18h-48zM645 4h48V18h-48zM789 4h48V18h-48zM951 4h30V18h-30zM1095 4h36V18h-36zM1215 4h12V18h-12z'/><path fill='#9a9ea6' d='M707 4h23V18h-23z'/><path fill='#f0a81e' d='M951 10h38V18h-38z'/>
 <text x="1317" y="15" text-anchor="end" fill="#1f2630" font-weight="400">100.00%</text>
 <text x="1417" y="15" text-anchor="end" fill="#626b78">–</text>
 </g>
 <g transform="translate(0 508)">
-<title>Inverness. Healthy: 9560 min, One server: 0 min, Cut off: 295 min, Maintenance: 0 min, Unknown: 225 min</title>
+<title>Inverness. Healthy: 9180 min, One server: 380 min, Cut off: 295 min, Maintenance: 0 min, Unknown: 225 min</title>
 <text x="24" y="15">Inverness</text>
 <text x="123" y="15" fill="#626b78">Scotland</text>
-<path fill='#a3d1bc' d='M219 4h1008V18h-1008z'/><path fill='#dcede5' d='M219 4h192V18h-192zM483 4h72V18h-72zM627 4h72V18h-72zM771 4h72V18h-72zM915 4h72V18h-72zM1059 4h168V18h-168z'/><path fill='#9a9ea6' d='M707 4h23V18h-23z'/><path fill='#e8808a' d='M729 1h30V21h-30z'/><path fill='#b3141f' d='M729 1h30V21h-30z'/>
+<path fill='#a3d1bc' d='M219 4h1008V18h-1008z'/><path fill='#dcede5' d='M219 4h192V18h-192zM483 4h72V18h-72zM627 4h72V18h-72zM771 4h72V18h-72zM915 4h72V18h-72zM1059 4h168V18h-168z'/><path fill='#9a9ea6' d='M707 4h23V18h-23z'/><path fill='#f0a81e' d='M951 10h38V18h-38z'/><path fill='#e8808a' d='M729 1h30V21h-30z'/><path fill='#b3141f' d='M729 1h30V21h-30z'/>
 <text x="1317" y="15" text-anchor="end" fill="#b3141f" font-weight="700">91.25%</text>
 <text x="1417" y="15" text-anchor="end" fill="#626b78">4h 55m</text>
 </g>
@@ -186,12 +186,13 @@
 <text x="1417" y="15" text-anchor="end" fill="#626b78">3m</text>
 </g>
 <g transform="translate(0 552)">
-<title>Bristol. Healthy: 9855 min, One server: 0 min, Cut off: 0 min, Maintenance: 0 min, Unknown: 225 min</title>
+<title>Bristol. Healthy: 6395 min, One server: 3460 min, Cut off: 0 min, Maintenance: 0 min, Unknown: 225 min</title>
 <text x="24" y="15">Bristol</text>
 <text x="123" y="15" fill="#626b78">South West</text>
-<path fill='#a3d1bc' d='M219 4h1008V18h-1008z'/><path fill='#dcede5' d='M219 4h36V18h-36zM363 4h36V18h-36zM507 4h36V18h-36zM651 4h36V18h-36zM795 4h36V18h-36zM939 4h36V18h-36zM1083 4h60V18h-60zM1179 4h48V18h-48z'/><path fill='#9a9ea6' d='M707 4h23V18h-23z'/>
+<path fill='#a3d1bc' d='M219 4h1008V18h-1008z'/><path fill='#dcede5' d='M219 4h36V18h-36zM363 4h36V18h-36zM507 4h36V18h-36zM651 4h36V18h-36zM795 4h36V18h-36zM939 4h36V18h-36zM1083 4h60V18h-60zM1179 4h48V18h-48z'/><path fill='#9a9ea6' d='M707 4h23V18h-23z'/><path fill='#f0a81e' d='M881 10h346V18h-346z'/>
 <text x="1317" y="15" text-anchor="end" fill="#1f2630" font-weight="400">100.00%</text>
-<text x="1417" y="15" text-anchor="end" fill="#626b78">–</text>
+<text x="1417" y="15" text-anchor="end" fill="#626b78">–</text><rect x="1431" y="2" width="92" height="18" rx="3" fill="#f0a81e"/>
+<text x="1437" y="15" font-family="monospace" font-weight="bold" textLength="80" lengthAdjust="spacingAndGlyphs">b not back</text>
 </g>
 <g transform="translate(0 574)">
 <title>Exeter. Healthy: 9620 min, One server: 0 min, Cut off: 85 min, Maintenance: 150 min, Unknown: 225 min</title>
@@ -202,10 +203,10 @@
 <text x="1417" y="15" text-anchor="end" fill="#626b78">1h 25m</text>
 </g>
 <g transform="translate(0 596)">
-<title>Plymouth. Healthy: 9855 min, One server: 0 min, Cut off: 0 min, Maintenance: 0 min, Unknown: 225 min</title>
+<title>Plymouth. Healthy: 9335 min, One server: 520 min, Cut off: 0 min, Maintenance: 0 min, Unknown: 225 min</title>
 <text x="24" y="15">Plymouth</text>
 <text x="123" y="15" fill="#626b78">South West</text>
-<path fill='#a3d1bc' d='M219 4h1008V18h-1008z'/><path fill='#dcede5' d='M219 4h42V18h-42zM351 4h54V18h-54zM495 4h54V18h-54zM639 4h54V18h-54zM783 4h54V18h-54zM927 4h54V18h-54zM1071 4h72V18h-72zM1179 4h48V18h-48z'/><path fill='#9a9ea6' d='M707 4h23V18h-23z'/>
+<path fill='#a3d1bc' d='M219 4h1008V18h-1008z'/><path fill='#dcede5' d='M219 4h42V18h-42zM351 4h54V18h-54zM495 4h54V18h-54zM639 4h54V18h-54zM783 4h54V18h-54zM927 4h54V18h-54zM1071 4h72V18h-72zM1179 4h48V18h-48z'/><path fill='#9a9ea6' d='M707 4h23V18h-23z'/><path fill='#f0a81e' d='M951 10h53V18h-53z'/>
 <text x="1317" y="15" text-anchor="end" fill="#1f2630" font-weight="400">100.00%</text>
 <text x="1417" y="15" text-anchor="end" fill="#626b78">–</text>
 </g>
@@ -245,4 +246,10 @@
 <text x="194" y="789" text-anchor="end">2027-01-10 11:02</text>
 <text x="294" y="789" text-anchor="end">3m</text>
 <text x="314" y="789">Single store<tspan dx="12" fill="#626b78">Bath</tspan></text>
+<text x='24' y='835' font-weight='bold'>Shared server faults</text>
+<rect x="24" y="844" width="76" height="18" rx="3" fill="#f0a81e"/>
+<text x="30" y="857" font-family="monospace" font-weight="bold" textLength="64" lengthAdjust="spacingAndGlyphs">Shared 1</text>
+<text x="250" y="857" text-anchor="end">2027-01-09 02:00</text>
+<text x="350" y="857" text-anchor="end">6 stores</text>
+<text x="370" y="857">Regional: Scotland, and 1 elsewhere</text>
 </svg>

@@ -1,6 +1,6 @@
 #!/usr/bin/env python3
 """Pipes a month of heartbeats from 500 stores through $PROGRAM, and checks every store's figures
-and strip against the outages that were put in."""
+and strip against the outages that were put in, and the repair list against the faults."""
 import os
 import random
 import re
@@ -18,11 +18,25 @@ for store in range(STORES):
     own = [range(start, start + rng.randrange(3, 30) * INTERVAL) for start in starts]
     outages.append(own + [range(38_000, 38_090)] * (store % 10 == 7))
 
+# When each store's server b is silent: an update stops it in one region, and a few die for good.
+faults = [[range(39_000, 39_200)] * (store % 10 == 3) for store in range(STORES)]
+for store in range(0, STORES, 25):
+    faults[store].append(range(39_500 + store, PERIOD))
+
+
+def clock(minute):
+    return f"2027-01-{1 + minute // 1440:02} {minute // 60 % 24:02}:{minute % 60:02}"
+
+
+def alone(fault):
+    return len(fault) - len(MONITOR_SILENT) * (MONITOR_SILENT.start in fault)
+
+
 with open("stores.csv", "w") as file:
     file.write("store,region,hours\n")
     file.writelines(f"S{store},R{store % 10},24/7\n" for store in range(STORES))
 
-command = [os.environ["PROGRAM"], "-", "--stores", "stores.csv", "--svg", "strips.svg"]
+command = [os.environ["PROGRAM"], "-", "--stores", "stores.csv", "--svg", "strips.svg", "--faults"]
 command += ["--from", "2027-01-01", "--until", "2027-02-01", "--interval", str(INTERVAL)]
 with open("report", "w") as report:
     program = subprocess.Popen(command, stdin=subprocess.PIPE, stdout=report, text=True)
@@ -30,23 +44,34 @@ with open("report", "w") as report:
     for minute in range(PERIOD):
         if minute in MONITOR_SILENT:
             continue
-        stamp = f"2027-01-{1 + minute // 1440:02}T{minute // 60 % 24:02}:{minute % 60:02}:10Z"
+        stamp = clock(minute).replace(" ", "T") + ":10Z"
         program.stdin.write(f"{stamp},monitor,\n")
         if minute % INTERVAL == 0:
-            up = (store for store in range(STORES) if not any(minute in one for one in outages[store]))
-            program.stdin.write("".join(f"{stamp},S{store},a\n{stamp},S{store},b\n" for store in up))
+            up = [store for store in range(STORES) if not any(minute in one for one in outages[store])]
+            both = (store for store in up if not any(minute in one for one in faults[store]))
+            program.stdin.write("".join(f"{stamp},S{store},a\n" for store in up))
+            program.stdin.write("".join(f"{stamp},S{store},b\n" for store in both))
     program.stdin.close()
     assert program.wait() == 0
 
-printed = open("report").read()
+printed, repairs = open("report").read().split("\nServer faults: 70, not back: 20\n")
 rows = [line.split() for line in printed.splitlines() if re.match(r"S\d", line)]
 assert sorted(int(row[0][1:]) for row in rows) == list(range(STORES))
 assert [row[1] for row in rows[:50]] == ["R7"] * 50 and "Regional: R7" in printed
 for name, _, *minutes, _, _, availability in rows:
     down = sum(map(len, outages[int(name[1:])]))
     unknown = len(MONITOR_SILENT)
-    assert list(map(int, minutes)) == [PERIOD - down - unknown, 0, down, 0, unknown], name
+    one_server = sum(map(alone, faults[int(name[1:])]))
+    assert list(map(int, minutes)) == [PERIOD - one_server - down - unknown, one_server, down, 0, unknown], name
     assert (availability == "100.00%") == (down == 0), name
+
+listed = sorted((one.stop < PERIOD, one.start, store, one) for store in range(STORES) for one in faults[store])
+assert [" ".join(line.split()) for line in repairs.splitlines() if re.match(r"S\d", line)] == [
+    f"S{store} b {clock(began)} {clock(one.stop) if is_back else 'not back'}"
+    f" {alone(one)} {alone(one)} 0 {1 if is_back else '-'}"
+    for is_back, began, store, one in listed
+]
+assert repairs.splitlines()[-1].split()[:7] == f"1 {clock(39_000)} 50 0 Regional: R3".split()
 
 strips = [group for group in xml.parse("strips.svg").getroot() if group.find("{*}title") is not None]
 assert [strip.find("{*}text").text for strip in strips] == [row[0] for row in rows]
@@ -58,4 +83,6 @@ for strip, row in zip(strips, rows):
         x = left + outage.start * width // PERIOD
         assert paths[-1].get("fill") in OUTAGE_COLORS, row[0]
         assert any(start <= x < start + length and length >= 3 for start, length in marks[-1]), row[0]
-    assert row[-1] in [text.text for text in strip.findall("{*}text")], row[0]
+    texts = [text.text for text in strip.findall("{*}text")]
+    assert row[-1] in texts, row[0]
+    assert ("b not back" in texts) == (int(row[0][1:]) % 25 == 0), row[0]
