@@ -141,6 +141,31 @@ fn run(options: Options) {
 
   claim if succeeds { last Report.of returned found and print(found, _) returned _ }
 
+  // The repair list is made only if it's asked for, from that report and what it was made from.
+  claim before Repairs.of(stores, heard, shown) {
+    options.faults
+      and last Report.of(listed, log, _) returned found
+      and identical(listed, stores)
+      and identical(log, heard)
+      and identical(found, shown)
+  }
+
+  claim before picture.render(_, shown) {
+    if options.faults {
+      last Repairs.of returned made and identical(shown, some(made))
+    } else {
+      shown is none
+    }
+  }
+
+  claim before printout.render(_, shown) {
+    if options.faults {
+      last Repairs.of returned made and identical(shown, some(made))
+    } else {
+      shown is none
+    }
+  }
+
   settings = read_settings(options)
   if options.svg is some(file) { refuse_to_replace_input(file, options) }
   stores = read_chain(options, settings.clocks)

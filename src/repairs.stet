@@ -22,33 +22,93 @@ pub data SharedFault {
 // Both lists are in the order that they're printed.
 pub data Repairs { faults: List<Fault>, shared: List<SharedFault> }
 
-pub fn Repairs.of(stores: [Store], heard: Heard, report: Report) -> Repairs {
-  found = find_faults(stores, heard, report.settings)
-  groups = grouping.group(found, report.settings.together, fault => fault.began)
-  region_sizes = incidents.count_regions(report.stores)
-  Repairs {
-    faults: found.sorted_by(fault => (fault.is_back(), fault.began, fault.store, fault.server[..])),
-    shared: groups
-      .map(group => summarize(group, report.stores, region_sizes))
-      .filter(one => one.stores.size > 1),
-  }
+// Whether the start, the stores and the reach are exactly those of its faults.
+spec fn SharedFault.is_summary(self, chain: [History]) -> Bool {
+  every fault in @faults { @began <= fault.began and @stores.has(fault.store) }
+    and any fault in @faults { @began == fault.began }
+    and @is_start_seen == every fault in @faults { fault.began != @began or fault.is_start_seen }
+    and every store in @stores {
+      any fault in @faults { fault.store == store }
+    }
+    and @stores.all_distinct(store => store)
+    and @reach.fits(@stores, chain)
 }
 
-fn find_faults(stores: [Store], heard: Heard, settings: Settings) -> List<Fault> {
+spec fn hits_several_stores(group: [Fault]) -> Bool {
+  any fault in group { fault.store != group[0].store }
+}
+
+pub fn Repairs.of(stores: [Store], heard: Heard, report: Report) -> Repairs {
   require heard.stores.size == stores.size
+  spec period = report.settings.period
+  spec cadence = report.settings.cadence
+  spec silent = Frozen.of(silences.of_monitor(heard.any_heard, heard.pulse, cadence.interval))
+
+  // The list has each store's faults and no others, from the evidence that its row comes from.
+  claim any by_store: List<List<Fault>> {
+    by_store.size == stores.size
+      and is_permutation(result.faults, by_store.flat_map(own => own))
+      and every at, own in by_store {
+        evidence = history.evidence_for(stores[at], heard.stores[at], silent, cadence, period)
+        faults.are_faults_of(own, at, heard.stores[at], evidence, period)
+      }
+  }
+
+  // Those that aren't back come first, and each part is in the order that they began.
+  claim every i in 0..result.faults.size {
+    every j in i + 1..result.faults.size {
+      (earlier, later) = (result.faults[i], result.faults[j])
+      if earlier.is_back() == later.is_back() {
+        earlier.began <= later.began
+      } else {
+        later.is_back()
+      }
+    }
+  }
+
+  // The shared faults are the groups that hit two or more stores.
+  claim any groups: List<List<Fault>> {
+    grouping.is_grouping(groups, result.faults, report.settings.together, fault => fault.began)
+      and result.shared.map(one => one.faults) == groups.filter(group => hits_several_stores(group))
+  }
+
+  claim every one in result.shared { one.is_summary(report.stores) }
+
+  by_store = find_faults(stores, heard, report.settings)
+  listed = by_store
+    .flat_map(own => own)
+    .sorted_by(fault => (fault.is_back(), fault.began, fault.store, fault.server[..]))
+  groups = grouping.group(listed, report.settings.together, fault => fault.began)
+  region_sizes = incidents.count_regions(report.stores)
+  shared = groups
+    .filter(group => group.any(fault => fault.store != group[0].store))
+    .map(group => summarize(group, report.stores, region_sizes))
+  Repairs { faults: listed, shared }
+}
+
+fn find_faults(stores: [Store], heard: Heard, settings: Settings) -> List<List<Fault>> {
+  require heard.stores.size == stores.size
+  spec silent =
+    Frozen.of(silences.of_monitor(heard.any_heard, heard.pulse, settings.cadence.interval))
+  claim result.size == stores.size
+  claim every at, own in result {
+    evidence =
+      history.evidence_for(stores[at], heard.stores[at], silent, settings.cadence, settings.period)
+    faults.are_faults_of(own, at, heard.stores[at], evidence, settings.period)
+  }
 
   Settings { period, cadence, .. } = settings
   monitor_silent = Frozen.of(silences.of_monitor(heard.any_heard, heard.pulse, cadence.interval))
-  var found = List<Fault>()
-  for at, store in stores {
-    evidence = history.evidence_for(store, heard.stores[at], monitor_silent, cadence, period)
-    found.append(faults.of_store(at, heard.stores[at], evidence, period))
-  }
-
-  found
+  List.filled_by(stores.size, at => {
+    evidence = history.evidence_for(stores[at], heard.stores[at], monitor_silent, cadence, period)
+    faults.of_store(at, heard.stores[at], evidence, period)
+  })
 }
 
 fn summarize(group: [Fault], stores: [History], region_sizes: Map<Text, Int>) -> SharedFault {
+  claim result.faults == group
+  claim if incidents.are_region_sizes(region_sizes, stores) { result.is_summary(stores) }
+
   first = group.min_by(fault => fault.began) else panic("a group has a fault")
   affected = Set.of(group.map(fault => fault.store)).keys().sorted()
   SharedFault {

@@ -240,6 +240,12 @@ pub fn of_store(servers: Servers, monitor_silent: Spans, cadence: Cadence) -> Si
     if covers(a, minute) or covers(b, minute) { not covers(result.cut_off.list, minute) }
   }
 
+  // Nor is a server silent while one of its own does.
+  claim every minute: Int {
+    not (covers(a, minute) and covers(result.a.list, minute))
+      and not (covers(b, minute) and covers(result.b.list, minute))
+  }
+
   // Whatever happened before, a store that's heard as soon as a working one would be isn't blamed
   // for the wait, and nor are its servers.
   claim every minute: Int {

@@ -66,6 +66,10 @@ pub spec fn Evidence.state_at(self, minute: Int) -> State {
 
 pub spec fn Evidence.is_cut_off_at(self, minute: Int) -> Bool { @state_at(minute) == :cut_off }
 
+pub spec fn Evidence.is_on_one_server_at(self, minute: Int) -> Bool {
+  @state_at(minute) == :one_server
+}
+
 pub spec fn Evidence.is_up_at(self, minute: Int) -> Bool {
   covers(@open.list, minute) and @state_at(minute) is :healthy | :one_server
 }
