@@ -123,6 +123,7 @@ pub fn Spans.within(self, window: Span) -> List<Span> {
   var parts = List<Span>()
   rest = @list[@count_ended_by(window.start)..]
   for at, span in rest {
+    // Each part so far is a span, cut down to the window.
     invariant every i in 0..at {
       parts[i].start == max(rest[i].start, window.start)
         and parts[i].end == min(rest[i].end, window.end)

@@ -18,6 +18,8 @@ pub proof fn lengths_count_minutes(
   decreases segments.size
 
   last = segments[segments.size - 1]
+
+  // The last segment's minutes are counted apart from those before it.
   spans.count_splits(period.start, last.span.start, period.end, is_counted)
   if segments.size > 1 {
     before = Span { start: period.start, end: last.span.start }
