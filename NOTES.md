@@ -50,6 +50,7 @@ Nobody could be asked, so each has the answer that the program gives today.
 - Faults that aren't back are listed first. Each part is in order of `Began`, then as the stores are listed, then by the server's name as printed, which is `(unnamed)` if the log never names it.
 - Faults are grouped by `Began` just as outages are, and a group that hit two or more stores is shared. It reads "by" a time if any fault of its first minute does.
 - The picture numbers the 20 incidents with the most stores, and then the most downtime. The printed report has them all.
+- The picture cuts a long reach short with "…". The printed report has all of it.
 - With `--faults`, the picture lists the 20 shared faults with the most stores, the earliest of equals, as "Shared 1" and so on. It grows wider to fit the names of servers that aren't back.
 - Where marks overlap on a strip, an outage covers all others. Next come one server, maintenance and unknown, so a short unknown time may show only on the monitor's row.
 - Closed hours aren't shaded when the period is longer than about 100 days.
