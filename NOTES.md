@@ -3,13 +3,12 @@
 ## Open questions about the spec
 Nobody could be asked, so each has the answer that the program gives today.
 
-- **Is a server "not back" if it has no fault in the period?** No, it's neither listed nor labeled in the picture. That goes for one that died after the period, and for one whose store was cut off, in maintenance or unknown for all of its silence in the period.
-- **How does a server that was replaced under a new name come back?** It can't: the new name is a third server, which stops the run.
+- **Is a store cut off when only a retired server is heard?** No. The ticket says that a retired server is no longer one of the store's two, but rule 3 says that a store isn't cut off when one of its heartbeats arrives, and that was kept. So both servers get a fault, and the minutes are "One server", which counts as up. A store with no working server can read 100% until its old one is unplugged.
 
 ## Rules that must always hold
 1. Each store's minutes in all states add up exactly to the reporting period.
 2. Time when the monitor was silent is shown as unknown, and no store is blamed or credited for it.
-3. A store is never shown as cut off in a minute when one of its heartbeats arrived.
+3. A store is never shown as cut off in a minute when one of its heartbeats arrived, even a retired server's.
 4. A store with counted downtime never reads 100%.
 5. Even the shortest outage stays visible on its store's strip.
 6. Every outage belongs to exactly one incident, and an incident's outages began together.
@@ -19,6 +18,9 @@ Nobody could be asked, so each has the answer that the program gives today.
 10. Every minute that a store spent on one server is in a fault of each server that was silent then, exactly once.
 11. No server is charged a minute in which it was heard, or in which its store was cut off, in maintenance or unknown.
 12. Asking for faults changes no figure, incident, mark or order of stores.
+13. A retired server never hides a failure of the one that replaced it.
+14. A swap with no gap in heartbeats costs the store nothing: no fault, and no minute on one server.
+15. If the `replaced` column is missing or empty, it changes no report or picture.
 
 ## Other rules
 - Time before the log's first heartbeat and after its last is unknown.
@@ -32,6 +34,10 @@ Nobody could be asked, so each has the answer that the program gives today.
 - If a store's first missed heartbeat was due in the minute before the monitor fell silent, it isn't cut off in that minute. A store that was already cut off stays so.
 - A store that's heard at most an interval after the minute in which the monitor came back is taken to have recovered during the silence. So is a server that's heard that soon after its store came back.
 - A store that stays unheard for longer is down from the moment the monitor comes back. So one whose planned work begins just after that gets a short outage before its window.
+- A line of names in `replaced` is one server. It's the first name's until a later one is heard, and from the minute of a name's first heartbeat every name before it is retired. That's for good, even if the new server was only tried out, and a name that's first heard after a later one is never in service.
+- A retired server's heartbeats don't count for its replacement. They still show that its store was reached and that the monitor was listening.
+- A name in no line takes a place that no line has, and is a third server if there's none.
+- An empty name, a line of one name, a name that's given twice or a third line in `replaced` stops the run, with its line number. So does a `;` at the end of the cell. A name with `>` or `;` in it can't be given.
 - A server or a listed store that the log never names is silent throughout. To excuse a store that hasn't opened yet, give it a maintenance window.
 - A row with an unlisted store, a third server or a bad time stops the run, with its line number.
 - A column such as `Zone` or `timezone` is ignored like any other, so those stores' hours are read in `--zone` without a warning.
@@ -45,9 +51,11 @@ Nobody could be asked, so each has the answer that the program gives today.
 - Stores that recovered before `--from` don't count toward an incident's reach. A regional outage that began earlier reads "Single store" if only one store is still cut off when the period begins.
 - The fullest groups of outages are formed first, so a stray failure doesn't split a large incident.
 - A fault is one silence of one server that has a "One server" minute in the period. An outage, a window or a silent monitor in the middle doesn't split it.
+- A server with no fault in the period is neither listed nor labeled as "not back". That goes for one that died after the period, and for one whose store was cut off, in maintenance or unknown for all of its silence in the period.
+- A fault and its "not back" label have the name that was in service when it began. A replacement's first heartbeat ends it, and is its `Heard again`.
 - A fault begins at its silence's first "One server" minute, even before the period, so one that outlasts a window begins when the window ends. That reads "by" a time if the store was unknown or cut off in the minute before.
 - A minute when both servers were silent, too briefly to cut the store off, counts for both.
-- Faults that aren't back are listed first. Each part is in order of `Began`, then as the stores are listed, then by the server's name as printed, which is `(unnamed)` if the log never names it.
+- Faults that aren't back are listed first. Each part is in order of `Began`, then as the stores are listed, then by the server's name as printed, which is `(unnamed)` if neither the log nor `replaced` names it.
 - Faults are grouped by `Began` just as outages are, and a group that hit two or more stores is shared. It reads "by" a time if any fault of its first minute does.
 - The picture numbers the 20 incidents with the most stores, and then the most downtime. The printed report has them all.
 - The picture cuts a long reach short with "…". The printed report has all of it.
