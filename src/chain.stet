@@ -11,6 +11,7 @@ pub data Store {
   region: Text,
   hours: Hours,
   clocks: Zone,
+  replaced: List<List<Text>>,  // The names of each server that was replaced, oldest first.
   maintenance: List<Span> = [],
 }
 
@@ -23,7 +24,7 @@ pub const monitor_name = "monitor"
 const every_store = "*"
 const region_prefix = "region:"
 
-data StoreRow { store: Text, region: Text, hours: Text, zone: Text? }
+data StoreRow { store: Text, region: Text, hours: Text, zone: Text?, replaced: Text? }
 StoreRow is csv.Csv
 
 data WindowRow { stores: Text, from: Text, until: Text }
@@ -32,7 +33,7 @@ WindowRow is csv.Csv
 // Stores with no zone of their own keep `default_clocks`.
 pub fn read_stores(text: Str, default_clocks: Zone) -> List<Store> {
   var stores = List<Store>(), names = Set<Text>()
-  for (line, row) in read_rows<StoreRow>(text, optional: ["zone"]) {
+  for (line, row) in read_rows<StoreRow>(text, optional: ["zone", "replaced"]) {
     if name_problem(row) is some(message) { fail BadInput { line, message } }
     if names.has(row.store) {
       fail BadInput { line, message: "\"{row.store}\" is listed twice" }
@@ -47,7 +48,8 @@ pub fn read_stores(text: Str, default_clocks: Zone) -> List<Store> {
       default_clocks
     }
 
-    stores.push(Store { name: row.store, region: row.region, hours: open, clocks })
+    replaced = if row.replaced is some(cell) { read_replaced(cell, line) } else { [] }
+    stores.push(Store { name: row.store, region: row.region, hours: open, clocks, replaced })
   }
 
   if stores.is_empty() { fail BadInput { line: 1, message: "there are no stores" } }
@@ -61,6 +63,29 @@ fn name_problem(row: StoreRow) -> Text? {
   }
 
   none
+}
+
+// Reads a cell such as "b > c > d; a > e".
+fn read_replaced(cell: Str, line: Int) -> List<List<Text>> {
+  servers = cell.split(';').map(names => names.split('>').map(name => "{name.trim()}"))
+  if replaced_problem(servers) is some(problem) {
+    fail BadInput { line, message: "column \"replaced\": {problem}" }
+  }
+
+  servers
+}
+
+fn replaced_problem(servers: [List<Text>]) -> Text? {
+  var seen = Set<Text>()
+  for names in servers {
+    if names.has("") { return "a name is empty" }
+    if names is [only] { return "\"{only}\" needs a replacement, as in b > c" }
+    for name in names {
+      if not seen.add(name) { return "\"{name}\" is given twice" }
+    }
+  }
+
+  if servers.size > 2 { "there are more than two lines of names" } else { none }
 }
 
 // Adds each window in `text` to the stores that it names.

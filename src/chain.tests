@@ -40,6 +40,37 @@ test "a mistake in the list of stores is refused, with its line" {
   }
 }
 
+fn replaced(cell: Str) -> List<List<Text>> {
+  read_stores("store,region,hours,replaced\nA,N,24/7,\nB,N,24/7,{cell}", Zone.new_utc())[1].replaced
+}
+
+test "the replaced column has a line of names for each server that was replaced" {
+  expect replaced("b>c") == [["b", "c"]]
+  expect replaced(" b > c >  till 3 ;a > e ") == [["b", "c", "till 3"], ["a", "e"]]
+  expect replaced(each("", "  ", `" "`)) == []
+  expect read_stores(three_stores, Zone.new_utc()).all(store => store.replaced == [])
+}
+
+test "a mistake in the replaced column is refused, with its line" {
+  (cell, problem) = each(
+    ("b >", "a name is empty"),
+    ("> c", "a name is empty"),
+    ("b > > c", "a name is empty"),
+    ("b > c;", "a name is empty"),
+    ("b", `"b" needs a replacement, as in b > c`),
+    ("b > c; a", `"a" needs a replacement, as in b > c`),
+    ("b > c > b", `"b" is given twice`),
+    ("b > c; c > d", `"c" is given twice`),
+    ("a > b; c > d; e > f", "there are more than two lines of names"),
+  )
+  _ = replaced(cell) catch e {
+    expect e == BadInput { line: 3, message: "column \"replaced\": {problem}" }
+    return
+  }
+
+  panic("it wasn't refused")
+}
+
 test "a window covers a store, a region or the chain" {
   times = "1970-01-01 00:10,1970-01-01 01:00"
   window = span(10, 60)
