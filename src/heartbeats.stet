@@ -8,6 +8,7 @@ import ./calendar
 import ./chain { BadInput, Store }
 import ./silences { Cadence, Pulse, Server, Servers }
 import ./spans { Minute, Span, Spans }
+import ./succession
 
 // `any_heard` has the minutes in which the monitor logged anything. `stores` is in the order of the
 // list of stores.
@@ -22,7 +23,7 @@ pub type Reader {
   rows: csv.LineReader,
   cadence: Cadence,
   positions: Map<Text, Int>,
-  servers: List<List<Sender>>,
+  servers: List<List<List<Sender>>>,  // Each store has up to two servers, each with its names.
   minutes: Set<Minute> = Set(),
   monitor_minutes: Set<Minute> = Set(),
 }
@@ -30,7 +31,10 @@ pub type Reader {
 pub fn Reader.new(stores: [Store], cadence: Cadence) -> Reader {
   var positions = Map<Text, Int>()
   for position, store in stores { positions[store.name] = position }
-  servers = List.filled(stores.size, List<Sender>())
+  servers = stores.map(store => {
+    store.replaced.map(names => names.map(name => Sender { name, vouched: [] }))
+  })
+
   Reader { rows: csv.named_line_reader(','), cadence, positions, servers }
 }
 
@@ -61,13 +65,20 @@ fn Reader.add_row(edit self, row: Row) {
   position = @positions.get(row.store) else fail @mistake("\"{row.store}\" isn't a listed store")
   if row.server.is_empty() { fail @mistake("the server has no name") }
   vouched = @cadence.vouched_by(minute)
-  if edit @servers[position].first_where(server => server.name == row.server) is some(server) {
-    spans.add_to(edit server.vouched, vouched)
-  } else if @servers[position].size < 2 {
-    @servers[position].push(Sender { name: row.server, vouched: [vouched] })
-  } else {
-    fail @mistake("\"{row.server}\" would be a third server in \"{row.store}\"")
+  for edit senders in @servers[position] {
+    if edit senders.first_where(sender => sender.name == row.server) is some(sender) {
+      spans.add_to(edit sender.vouched, vouched)
+      return
+    }
   }
+
+  if @servers[position].size == 2 {
+    fail @mistake(
+      "\"{row.server}\" would be a third server in \"{row.store}\". If it replaced one, say so in the column \"replaced\" of the list of stores"
+    )
+  }
+
+  @servers[position].push([Sender { name: row.server, vouched: [vouched] }])
 }
 
 pub fn Reader.finish(take self) -> Heard {
@@ -82,9 +93,11 @@ pub fn Reader.finish(take self) -> Heard {
 }
 
 // A server that the log never names was never heard.
-fn server_at(senders: [Sender], position: Int) -> Server {
-  sender = senders.get(position) else return Server { name: none, vouched: Spans.of([]) }
-  Server { name: sender.name, vouched: Spans.of(sender.vouched) }
+fn server_at(servers: [List<Sender>], position: Int) -> Server {
+  senders = servers.get(position) else return Server { name: none, vouched: Spans.of([]) }
+  succession.server_of(senders.map(sender => {
+    succession.Sender { name: sender.name, vouched: Spans.of(sender.vouched) }
+  }))
 }
 
 fn Reader.mistake(self, message: Str) -> BadInput { BadInput { line: @rows.line, message } }

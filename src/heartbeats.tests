@@ -1,15 +1,17 @@
 import zone { Zone }
 import ./sketches { span }
 
-fn read_log(text: Str) -> Heard {
-  stores = chain.read_stores("store,region,hours\nAyr,N,24/7\nRye,S,24/7", Zone.new_utc())
+// `replaced` is Ayr's.
+fn read_log(text: Str, replaced: Str = "") -> Heard {
+  listed = "store,region,hours,replaced\nAyr,N,24/7,{replaced}\nRye,S,24/7,"
+  stores = chain.read_stores(listed, Zone.new_utc())
   var reader = Reader.new(stores, Cadence { interval: 2, misses: 3 })
   for line in text.lines() { reader.add_line(line) }
   reader.finish()
 }
 
-fn problem(rows: Str) -> Text {
-  _ = read_log("time,store,server\n{rows}") catch e { return "{e.line}: {e.message}" }
+fn problem(rows: Str, replaced: Str = "") -> Text {
+  _ = read_log("time,store,server\n{rows}", replaced) catch e { return "{e.line}: {e.message}" }
   "none"
 }
 
@@ -31,12 +33,26 @@ test "rows may be repeated, out of order and at any offset" {
     == [(none, none), ("till-1", "till-2")]
 }
 
+const advice = `If it replaced one, say so in the column "replaced" of the list of stores`
+
+test "a line of names holds its place, even before any of them is heard" {
+  at = "2027-01-04T06:30:12Z"
+  expect problem("{at},Ayr,d\n{at},Ayr,c\n{at},Ayr,a\n{at},Ayr,b", "b > c > d") == "none"
+  expect problem("{at},Ayr,a\n{at},Ayr,d", "b > c")
+    == `3: "d" would be a third server in "Ayr". ` + advice
+  expect problem("{at},Ayr,d", "b > c; a > e")
+    == `2: "d" would be a third server in "Ayr". ` + advice
+  expect problem("{at},Rye,a\n{at},Rye,b\n{at},Rye,c", "b > c")
+    == `4: "c" would be a third server in "Rye". ` + advice
+}
+
 test "a mistake in the log is refused, with its line" {
   at = "2027-01-04T06:30:12Z"
   expect problem("") == "none"
   expect problem("{at},Hull,a") == `2: "Hull" isn't a listed store`
   expect problem("{at},Ayr,") == "2: the server has no name"
-  expect problem("{at},Ayr,a\n{at},Ayr,b\n{at},Ayr,c") == `4: "c" would be a third server in "Ayr"`
+  expect problem("{at},Ayr,a\n{at},Ayr,b\n{at},Ayr,c")
+    == `4: "c" would be a third server in "Ayr". ` + advice
   expect problem("2027-01-04 06:30,Ayr,a")
     == `2: "2027-01-04 06:30" isn't a time such as 2027-01-04T06:30:12Z`
   expect problem("{at},Ay").starts_with("2: ")

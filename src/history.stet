@@ -93,7 +93,7 @@ pub spec fn History.is_fair_to(
   cadence: Cadence,
   period: Span,
 ) -> Bool {
-  vouched = servers.a.vouched.list + servers.b.vouched.list
+  vouched = servers.all_vouched()
   every minute in period.start..period.end {
     if covers(vouched, minute)
         or silences.is_ordinary_wait(vouched, monitor_silent.list, cadence.interval, minute) {
@@ -156,9 +156,7 @@ pub fn History.of(
   claim every segment in result.timeline {
     every minute in segment.span.start..segment.span.end {
       // A store that was heard isn't cut off.
-      if covers(servers.a.vouched.list, minute) or covers(servers.b.vouched.list, minute) {
-        segment.state != :cut_off
-      }
+      if covers(servers.all_vouched(), minute) { segment.state != :cut_off }
     }
   }
 

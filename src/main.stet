@@ -17,7 +17,7 @@ import ./spans { Minute, Span }
 // Turns the heartbeats of store servers into a table of availability, and a picture of it.
 data Options {
   heartbeats: cli.FileOrDash,  // CSV with time, store and server, or - for standard input
-  stores: cli.File,  // CSV with store, region, hours and, if you like, zone
+  stores: cli.File,  // CSV with store, region, hours and, if you like, zone and replaced
   maintenance: cli.File?,  // CSV with stores, from and until
   svg: cli.File?,  // where to save the picture
   from: Text,  // when the period begins, as 2027-01-04 or 2027-01-04T06:30

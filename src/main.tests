@@ -670,3 +670,38 @@ test "one store's faults that began in the same minute go by name, and aren't sh
     ],
   )
 }
+
+// Returns the row of Leeds, in a chain of that one store, for the first 20 minutes of the log.
+fn row_with(replaced: Str, servers: [(Str, Str)]) -> Text {
+  var row = ""
+  with_tool(() => {
+    write_file("stores.csv", "store,region,hours,replaced\nLeeds,North,24/7,{replaced}")
+    write_file("log.csv", log_of(servers))
+    row = table_lines(run_command(usual.replace("10:24", "10:20")).stdout, "Store")[0]
+  })
+
+  row
+}
+
+test "a store isn't cut off while its retired server is heard, and nor is the monitor silent"
+    with scenarios {
+  servers = [
+    ("Leeds,a", "xxxxxx..........xxxx"),
+    ("Leeds,b", "xxxxxxxxxxxx........"),
+    ("Leeds,c", "...xxx..........xxxx"),
+  ]
+  expect row_with("b > c", servers) == "Leeds North 10 6 0 0 4 16 0 100.00%"
+  expect row_with("b > c", servers + [("monitor,", "x".repeat(20)[..])])
+    == "Leeds North 10 6 4 0 0 16 4 80.00%"
+}
+
+test "a retired server that's heard just before and after an outage puts no minute on one server"
+    with scenarios {
+  servers = [
+    ("Leeds,a", "xxxxxx..........xxxx"),
+    ("Leeds,b", "xxxxxxx........xxxxx"),
+    ("Leeds,c", "...xxx..........xxxx"),
+    ("monitor,", "xxxxxxxxxxxxxxxxxxxx"),
+  ]
+  expect row_with("b > c", servers) == "Leeds North 12 0 8 0 0 12 8 60.00%"
+}

@@ -23,10 +23,19 @@ pub fn Cadence.vouched_by(self, heartbeat: Minute) -> Span {
   Span { start: heartbeat, end: heartbeat + @interval }
 }
 
-// `vouched` has the minutes that its heartbeats vouch for. It has no name if the log gives none.
-pub data Server { name: Text?, vouched: Spans }
+// One of a store's two servers, under all of the names that it has had.
+pub data Server {
+  name: Text?,  // Its first, if the log or the list of stores gives one.
+  vouched: Spans,  // The minutes that heartbeats vouch for under the name that's in service.
+  retired: Spans = Spans.of([]),  // Those under a retired name, which only vouch for the store.
+}
 
 pub data Servers { a: Server, b: Server }
+
+// The minutes that any heartbeat from the store vouches for.
+pub spec fn Servers.all_vouched(self) -> [Span] {
+  @a.vouched.list + @b.vouched.list + @a.retired.list + @b.retired.list
+}
 
 // The silences of a store and of each of its servers. These may overlap: a store that's cut off
 // stays so through a silence of the monitor.
@@ -234,10 +243,11 @@ pub spec fn is_ordinary_wait(vouched: [Span], excused: [Span], interval: Int, mi
 pub fn of_store(servers: Servers, monitor_silent: Spans, cadence: Cadence) -> Silences {
   spec a = servers.a.vouched.list
   spec b = servers.b.vouched.list
+  spec all = servers.all_vouched()
 
-  // A store is never cut off while a heartbeat from either server vouches for it.
+  // A store is never cut off while any of its heartbeats vouches for it.
   claim every minute: Int {
-    if covers(a, minute) or covers(b, minute) { not covers(result.cut_off.list, minute) }
+    if covers(all, minute) { not covers(result.cut_off.list, minute) }
   }
 
   // Nor is a server silent while one of its own does.
@@ -249,7 +259,7 @@ pub fn of_store(servers: Servers, monitor_silent: Spans, cadence: Cadence) -> Si
   // Whatever happened before, a store that's heard as soon as a working one would be isn't blamed
   // for the wait, and nor are its servers.
   claim every minute: Int {
-    if is_ordinary_wait(a + b, monitor_silent.list, cadence.interval, minute) {
+    if is_ordinary_wait(all, monitor_silent.list, cadence.interval, minute) {
       not covers(result.cut_off.list, minute)
     }
   }
@@ -263,7 +273,7 @@ pub fn of_store(servers: Servers, monitor_silent: Spans, cadence: Cadence) -> Si
 
   // However heartbeats are counted, a long absence is never hidden.
   claim every stretch: Span {
-    if is_long_absence(stretch, a + b, monitor_silent.list, cadence) {
+    if is_long_absence(stretch, all, monitor_silent.list, cadence) {
       includes(result.cut_off.list, stretch)
     }
   }
@@ -274,9 +284,9 @@ pub fn of_store(servers: Servers, monitor_silent: Spans, cadence: Cadence) -> Si
       and (includes(result.b.list, stretch) or not is_long_absence(stretch, b, unheard, cadence))
   }
 
-  // A store is cut off exactly when its servers are silent as a pair.
+  // A store is cut off exactly when its servers and their retired names are silent as one.
   claim every minute in earliest..latest {
-    covers(result.cut_off.list, minute) == is_silent(a + b, monitor_silent.list, cadence, minute)
+    covers(result.cut_off.list, minute) == is_silent(all, monitor_silent.list, cadence, minute)
   }
 
   // Each server is judged by the same rule, on the time when its store was heard.
@@ -286,11 +296,12 @@ pub fn of_store(servers: Servers, monitor_silent: Spans, cadence: Cadence) -> Si
       and covers(result.b.list, minute) == is_silent(b, unheard, cadence, minute)
   }
 
-  either = servers.a.vouched.union(servers.b.vouched)
-  cut_off = find(either, monitor_silent, cadence)
+  in_service = servers.a.vouched.list + servers.b.vouched.list
+  reached = Spans.of(in_service + servers.a.retired.list + servers.b.retired.list)
+  cut_off = find(reached, monitor_silent, cadence)
   store_unheard = cut_off.union(monitor_silent)
   spec unheard = cut_off.list + monitor_silent.list
-  proof only_minutes_matter(either.list, a + b, monitor_silent.list, monitor_silent.list, cadence)
+  proof only_minutes_matter(reached.list, all, monitor_silent.list, monitor_silent.list, cadence)
   proof only_minutes_matter(a, a, store_unheard.list, unheard, cadence)
   proof only_minutes_matter(b, b, store_unheard.list, unheard, cadence)
   Silences {
