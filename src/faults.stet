@@ -9,7 +9,7 @@ import ./uptime { minutes_in }
 // it.
 pub data Fault {
   store: Int,    // A position in the list of stores.
-  server: Text,  // Its name, as it's shown.
+  server: Text,  // The name that was in service when it began, as it's shown.
   silence: Span,
   began: Minute,  // The first minute on one server, which may be before the period.
   is_start_seen: Bool,  // This is false if the store was unknown or cut off just before that.
@@ -32,7 +32,7 @@ spec fn Fault.has(self, minute: Int) -> Bool { @silence.start <= minute < @silen
 spec fn Fault.is_true_of(self, server: Server, evidence: Evidence, period: Span) -> Bool {
   (start, end) = (max(@silence.start, period.start), min(@silence.end, period.end))
   back = @heard_again else latest
-  @server == (server.name else unnamed)
+  @server == (server.name_at(@began) else unnamed)
     and avoids(server.vouched.list, @silence)
     and @has(@began)
     and evidence.is_on_one_server_at(@began)
@@ -167,7 +167,7 @@ fn fault_in(silence: Span, store: Int, server: Server, evidence: Evidence, perio
   )
   Fault {
     store,
-    server: server.name else unnamed,
+    server: server.name_at(began) else unnamed,
     silence,
     began,
     is_start_seen: evidence.segment_at(began - 1, began).state is not :unknown | :cut_off,

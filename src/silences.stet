@@ -26,8 +26,17 @@ pub fn Cadence.vouched_by(self, heartbeat: Minute) -> Span {
 // One of a store's two servers, under all of the names that it has had.
 pub data Server {
   name: Text?,  // Its first, if the log or the list of stores gives one.
+  successors: List<Successor> = [],  // The later names that were heard, oldest first.
   vouched: Spans,  // The minutes that heartbeats vouch for under the name that's in service.
   retired: Spans = Spans.of([]),  // Those under a retired name, which only vouch for the store.
+}
+
+// `since` is the minute of the first heartbeat under this name.
+pub data Successor { name: Text, since: Minute }
+
+// Returns the name that's in service in a minute.
+pub fn Server.name_at(self, minute: Minute) -> Text? {
+  @successors.last_where(successor => successor.since <= minute)?.name else @name
 }
 
 pub data Servers { a: Server, b: Server }

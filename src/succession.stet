@@ -1,5 +1,5 @@
 // Makes one server of a line of names, in which each replaced those before it.
-import ./silences { Server }
+import ./silences { Server, Successor }
 import ./spans { Minute, Span, Spans, latest }
 
 // `vouched` has the minutes that all heartbeats under this name vouch for, retired or not.
@@ -7,6 +7,8 @@ pub data Sender { name: Text, vouched: Spans }
 
 // `line` has the oldest name first.
 pub fn server_of(line: [Sender]) -> Server {
+  require line.size > 0
+
   var in_service = List<Span>(), retired = List<Span>(), retirement: Minute = latest
   for sender in reverse line {
     for span in sender.vouched.list {
@@ -22,5 +24,14 @@ pub fn server_of(line: [Sender]) -> Server {
     if sender.vouched.list.first() is some(first) { retirement = min(retirement, first.start) }
   }
 
-  Server { name: line.first()?.name, vouched: Spans.of(in_service), retired: Spans.of(retired) }
+  successors = line[1..].filter_map(sender => {
+    Successor { name: sender.name, since: (try sender.vouched.list.first()).start }
+  })
+
+  Server {
+    name: line[0].name,
+    successors,
+    vouched: Spans.of(in_service),
+    retired: Spans.of(retired),
+  }
 }

@@ -27,3 +27,16 @@ test "a name retires all of those before it, even if they're heard later or neve
 test "a retired name's heartbeat doesn't put off its replacement's next one" {
   expect heard(["x..x..x...", "..x......."], interval: 3) == ("xxxxx.....", "..xxxxxxx.")
 }
+
+// Returns the name that's in service in each minute.
+fn names(sketches: [Str]) -> Text {
+  found = server(sketches)
+  List.filled_by(10, minute => found.name_at(minute) else panic("it has a name")).join("")
+}
+
+test "the first name is in service until a later one is heard, and never again" {
+  expect names(["..........", ".........."]) == "aaaaaaaaaa"
+  expect names(["xxxxxxxxxx", "...x......", ".......x.."]) == "aaabbbbccc"
+  expect names(["..........", "......xxxx", "..x......."]) == "aacccccccc"
+  expect names(["....x.....", "....x.....", "....x....."]) == "aaaacccccc"
+}
