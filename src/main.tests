@@ -218,7 +218,7 @@ fn with_scene(seed: u64, flags: Str, compare: fn(scenes.Expected, Str, Str)) {
   scene = Scene.draw(edit rng)
   log = scene.log_file(edit rng)
   with_tool(() => {
-    write_file("stores.csv", scenes.stores_file())
+    write_file("stores.csv", scene.stores_file())
     write_file("windows.csv", scene.maintenance_file())
     write_file("log.csv", log)
     files = "log.csv --stores stores.csv --maintenance windows.csv --svg out.svg"
@@ -293,7 +293,13 @@ test "--faults names each server that isn't back on its row, and changes no mark
     for at, strip in before.strips {
       row = expected.rows.first_where(one => one.name == strip.labels[0])
         else panic("it has no row")
-      expect after.strips[at].labels == strip.labels + row.not_back.map(name => "{name} not back")
+      warning: List<Text> = if row.not_back.is_empty() {
+        []
+      } else {
+        ["{row.not_back.join(", ")} not back"]
+      }
+
+      expect after.strips[at].labels == strip.labels + warning
       expect after.strips[at].has_marks_of(strip)
     }
   })
@@ -933,4 +939,36 @@ test "a mistake in the replaced column stops the run" with scenarios {
       input: log,
     ) == refusal(1, `s.csv:3: column "replaced": "c" is given twice`)
   })
+}
+
+// Returns all that's printed and drawn, with --faults, for a list of stores and a log.
+fn all_output(stores: Str, servers: [(Str, Str)]) -> Text {
+  var output = ""
+  with_tool(() => {
+    write_file("stores.csv", stores)
+    write_file("log.csv", log_of(servers))
+    output = run_command("{usual} --faults --svg out.svg").stdout
+      + (read_file("out.svg") else panic("it wasn't saved"))
+  })
+
+  output
+}
+
+test "an empty replaced column changes no report or picture" with scenarios {
+  servers = [
+    ("Leeds,b", "xxxx.....xxx....xxx"),
+    ("Leeds,a", "xxxx.....xxx"),
+    ("York,a", "x".repeat(24)[..]),
+  ]
+  expect all_output("{with_replaced}\nLeeds,North,24/7,\nYork,North,24/7, ", servers)
+    == all_output("store,region,hours\nLeeds,North,24/7\nYork,North,24/7", servers)
+}
+
+test "both servers are labeled as not back while only a retired one is heard" with scenarios {
+  output = all_output("{with_replaced}\nLeeds,North,24/7,b > c", [
+    ("Leeds,a", "xxxxxxxxxxxx............"),
+    ("Leeds,b", "xxxxxxxxxxxxxxxxxxxxxxxx"),
+    ("Leeds,c", "...xxxxx................"),
+  ])
+  expect output.contains(">c, a not back<") and output.contains("Server faults: 2, not back: 2\n")
 }

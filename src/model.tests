@@ -61,13 +61,43 @@ fn silent(beats: [Bool], excused: [Bool], cadence: Cadence) -> List<Bool> {
   })
 }
 
+pub data Sender { name: Text, beats: List<Bool> }
+
+// `names` has the one that's in service in each minute. `beats` are its heartbeats, and `retired`
+// those of the others.
+pub data Line { names: List<Text>, beats: List<Bool>, retired: List<Bool> }
+
+// `senders` has a server's names, oldest first.
+pub fn line(senders: [Sender]) -> Line {
+  var found = Line { names: [], beats: [], retired: [] }, current = 0
+  for minute in 0..log_minutes {
+    for at, sender in senders {
+      if sender.beats[minute] and at > current { current = at }
+    }
+
+    found.names.push(senders[current].name)
+    found.beats.push(senders[current].beats[minute])
+    found.retired.push(senders[..current].any(sender => sender.beats[minute]))
+  }
+
+  found
+}
+
 // `is_silent` is about the whole store, and stays true through maintenance and unknown time.
 pub data Store { states: List<State>, is_silent: List<Bool>, servers: List<Server> }
 
 pub data Server { beats: List<Bool>, is_silent: List<Bool> }
 
-pub fn store(a: [Bool], b: [Bool], is_unknown: [Bool], planned: [Bool], cadence: Cadence) -> Store {
-  cut_off = silent(flags(minute => a[minute] or b[minute]), is_unknown, cadence)
+pub fn store(
+  a: [Bool],
+  b: [Bool],
+  is_unknown: [Bool],
+  planned: [Bool],
+  cadence: Cadence,
+  retired: [Bool] = [],
+) -> Store {
+  reached = flags(minute => a[minute] or b[minute] or retired.get(minute) == true)
+  cut_off = silent(reached, is_unknown, cadence)
   unheard = flags(minute => is_unknown[minute] or cut_off[minute])
   (a_silent, b_silent) = (silent(a, unheard, cadence), silent(b, unheard, cadence))
   states = List.filled_by(log_minutes, minute => {
@@ -113,7 +143,7 @@ pub data Fault {
 }
 
 // Each heartbeat ends a fault, and so does the end of the log. Nothing else does.
-pub fn Store.faults(self, position: Int, names: [Text], from: Int, until: Int) -> List<Fault> {
+pub fn Store.faults(self, position: Int, lines: [Line], from: Int, until: Int) -> List<Fault> {
   var found = List<Fault>()
   for at, server in @servers {
     var alone = List<Int>()
@@ -125,7 +155,7 @@ pub fn Store.faults(self, position: Int, names: [Text], from: Int, until: Int) -
         began = alone[0]
         found.push(Fault {
           store: position,
-          server: if server.beats.has(true) { names[at] } else { "(unnamed)" },
+          server: lines[at].names[began],
           began,
           is_by: began == 0 or @states[began - 1] is :unknown | :cut_off,
           heard_again: if minute < log_minutes { minute } else { none },

@@ -3,6 +3,7 @@ import time
 import ./model { flags, log_minutes }
 import ./picture
 import ./printout
+import ./repairs { Repairs }
 import ./sketches { span }
 
 type LogMinute = Int where 0 <= it < log_minutes
@@ -116,4 +117,33 @@ test "a crash that the monitor's own heartbeats show is unknown time, and blamed
     if is_down[minute] { expect state == :unknown }
     if minute < log_minutes - own_interval { expect state == :healthy }
   }
+}
+
+// Server b's last heartbeat before the swap is at most an interval before c's first.
+test "a swap with no gap costs the store nothing" (
+  interval: Small,
+  misses: Small,
+  swap: LogMinute,
+  overlap: LogMinute,
+  is_backwards: Bool,
+) {
+  var lines = List<Text>()
+  for minute in 0..log_minutes {
+    at = time.format(calendar.moment_of(minute))
+    lines.push("{at},Ayr,a")
+    if minute % interval == 0 and minute < swap + overlap { lines.push("{at},Ayr,b") }
+    if minute >= swap and (minute - swap) % interval == 0 { lines.push("{at},Ayr,c") }
+  }
+
+  if is_backwards { lines.reverse() }
+  cadence = Cadence { interval, misses }
+  stores = chain.read_stores("store,region,hours,replaced\nAyr,N,24/7,b > c", Zone.new_utc())
+  var log = heartbeats.Reader.new(stores, cadence)
+  log.add_line("time,store,server")
+  for line in lines { log.add_line(line) }
+  heard = log.finish()
+  settings = Settings { period: span(0, log_minutes), clocks: Zone.new_utc(), cadence, together: 3 }
+  found = Report.of(stores, heard, settings)
+  expect found.stores[0].minutes(:healthy) == log_minutes
+  expect Repairs.of(stores, heard, found).faults == []
 }

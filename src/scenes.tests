@@ -3,7 +3,7 @@
 // The log begins at 00:20 UTC on a Sunday when London's clocks change, which they do at its 40th
 // minute.
 import random
-import ./model { flags, log_minutes }
+import ./model { Sender, flags, log_minutes }
 import ./silences { Cadence }
 import ./timeline { State }
 
@@ -21,7 +21,7 @@ pub type Scene {
   together: Int?,
   pub readonly from: Int,
   pub readonly until: Int,
-  beats: List<List<Bool>>,  // Two lists for each shop, one for each of its servers.
+  servers: List<List<Sender>>,  // Two for each shop, each with its names, oldest first.
   monitor_beats: List<Bool>,
   windows: List<Stretch>,
 }
@@ -53,14 +53,32 @@ pub fn Scene.draw(edit rng: random.Rng) -> Scene {
   crashes = stretches(edit rng, 3, 12)
   cuts = stretches(edit rng, 8, 30)
   is_listening = flags(minute => not crashes.any(crash => crash.has(minute)))
-  var beats = List<List<Bool>>()
+  most_swaps = if rng.chance(0.5) { 2 } else { 0 }
+  var servers = List<List<Sender>>()
   for shop in Shop.all {
-    for _server in 0..2 {
-      faults = cuts.filter(cut => cut.reaches(shop)) + stretches(edit rng, 1, 30)
-      phase = rng.below(interval)
-      beats.push(flags(minute => {
-        minute % interval == phase and is_listening[minute] and not faults.any(f => f.has(minute))
-      }))
+    for server in 0..2 {
+      swaps = rng.between(0, most_swaps)
+      var senders = List<Sender>()
+      for swap in 0..=swaps {
+        faults = cuts.filter(cut => cut.reaches(shop)) + stretches(edit rng, 1, 30)
+        phase = rng.below(interval)
+
+        // Names may overlap, leave a gap, come out of order or never be heard.
+        start = if swap == 0 { 0 } else { rng.between(-10, log_minutes + 10) }
+        end = if swaps == 0 { log_minutes } else { start + rng.between(-10, 2 * log_minutes) }
+        beats = flags(minute => {
+          start <= minute < end
+            and minute % interval == phase
+            and is_listening[minute]
+            and not faults.any(fault => fault.has(minute))
+        })
+
+        is_named = swaps > 0 or beats.has(true)
+        name: Text = if is_named { "till-{2 * swap + server}" } else { "(unnamed)" }
+        senders.push(Sender { name, beats })
+      }
+
+      servers.push(senders)
     }
   }
 
@@ -70,7 +88,7 @@ pub fn Scene.draw(edit rng: random.Rng) -> Scene {
     together: if rng.chance(0.5) { rng.below(12) } else { none },
     from: max(0, rng.between(-20, 44)),
     until: min(log_minutes, rng.between(45, log_minutes + 20)),
-    beats,
+    servers,
     monitor_beats: if rng.chance(0.5) { is_listening } else { flags(_ => false) },
     windows: stretches(edit rng, 5, 15),
   }
@@ -110,9 +128,20 @@ pub fn Scene.options(self) -> Text {
     + if @together is some(minutes) { " --together {minutes}" } else { "" }
 }
 
-pub fn stores_file() -> Text {
-  "store,region,hours,zone\n"
-    + Shop.all.map(shop => "{shop.name},{shop.region},{shop.hours},{shop.zone}\n").join("")
+fn Scene.servers_of(self, shop: Shop) -> [List<Sender>] {
+  @servers[2 * Int(shop)..2 * Int(shop) + 2]
+}
+
+pub fn Scene.stores_file(self) -> Text {
+  "store,region,hours,zone,replaced\n"
+    + Shop.all
+      .map(shop => {
+        replaced = @servers_of(shop)
+          .filter(senders => senders.size > 1)
+          .map(senders => senders.map(sender => sender.name).join(" > "))
+        "{shop.name},{shop.region},{shop.hours},{shop.zone},{replaced.join("; ")}\n"
+      })
+      .join("")
 }
 
 pub fn Scene.maintenance_file(self) -> Text {
@@ -125,9 +154,11 @@ pub fn Scene.log_file(self, edit rng: random.Rng) -> Text {
   for minute in 0..log_minutes {
     time = "{@stamp(minute)}:{rng.below(60).zero_pad(2)}Z"
     if @monitor_beats[minute] { lines.push("{time},monitor,\n") }
-    for server, beats in @beats {
-      if beats[minute] {
-        lines.push("{time},{Shop.all[server / 2].name},till-{server % 2}\n")
+    for server, senders in @servers {
+      for sender in senders {
+        if sender.beats[minute] {
+          lines.push("{time},{Shop.all[server / 2].name},{sender.name}\n")
+        }
       }
     }
   }
@@ -156,14 +187,19 @@ pub data Expected {
 }
 
 pub fn Scene.expected(self) -> Expected {
-  heard = flags(minute => @monitor_beats[minute] or @beats.any(beats => beats[minute]))
+  heard = flags(minute => {
+    @monitor_beats[minute] or @servers.any(senders => senders.any(sender => sender.beats[minute]))
+  })
+
   unknown = model.unknown(heard, @monitor_beats, @cadence.interval)
   var rows = List<Row>(), outages = List<model.Outage>(), faults = List<model.Fault>()
   for at, shop in Shop.all {
     planned = flags(minute => @windows.any(window => window.reaches(shop) and window.has(minute)))
-    store = model.store(@beats[2 * at], @beats[2 * at + 1], unknown, planned, @cadence)
+    lines = @servers_of(shop).map(senders => model.line(senders))
+    retired = flags(minute => lines.any(line => line.retired[minute]))
+    store = model.store(lines[0].beats, lines[1].beats, unknown, planned, @cadence, retired)
     outages.append(store.outages(at, @from, @until))
-    faults.append(store.faults(at, ["till-0", "till-1"], @from, @until))
+    faults.append(store.faults(at, lines, @from, @until))
     rows.push(Row {
       name: shop.name,
       region: shop.region,
@@ -171,6 +207,7 @@ pub fn Scene.expected(self) -> Expected {
       is_open: flags(minute => @is_open(shop, minute))[@from..@until],
       not_back: faults
         .filter(one => one.store == at and one.heard_again is none)
+        .sorted_by(one => (one.began, one.server[..]))
         .map(one => one.server),
     })
   }
