@@ -23,6 +23,14 @@ faults = [[range(39_000, 39_200)] * (store % 10 == 3) for store in range(STORES)
 for store in range(0, STORES, 25):
     faults[store].append(range(39_500 + store, PERIOD))
 
+# Where c replaces b: when c is first heard, and when b is unplugged. Some of these c die later.
+swaps = {store: (39_200, 39_000) for store in range(3, STORES, 20)}
+swaps |= {store: (10_000, PERIOD) for store in range(5, STORES, 10)}
+
+
+def in_service(store, minute):
+    return "c" if store in swaps and minute >= swaps[store][0] else "b"
+
 
 def clock(minute):
     return f"2027-01-{1 + minute // 1440:02} {minute // 60 % 24:02}:{minute % 60:02}"
@@ -33,8 +41,8 @@ def alone(fault):
 
 
 with open("stores.csv", "w") as file:
-    file.write("store,region,hours\n")
-    file.writelines(f"S{store},R{store % 10},24/7\n" for store in range(STORES))
+    file.write("store,region,hours,replaced\n")
+    file.writelines(f"S{store},R{store % 10},24/7,{'b > c' * (store in swaps)}\n" for store in range(STORES))
 
 command = [os.environ["PROGRAM"], "-", "--stores", "stores.csv", "--svg", "strips.svg", "--faults"]
 command += ["--from", "2027-01-01", "--until", "2027-02-01", "--interval", str(INTERVAL)]
@@ -50,7 +58,9 @@ with open("report", "w") as report:
             up = [store for store in range(STORES) if not any(minute in one for one in outages[store])]
             both = (store for store in up if not any(minute in one for one in faults[store]))
             program.stdin.write("".join(f"{stamp},S{store},a\n" for store in up))
-            program.stdin.write("".join(f"{stamp},S{store},b\n" for store in both))
+            program.stdin.write("".join(f"{stamp},S{store},{in_service(store, minute)}\n" for store in both))
+            retired = (store for store in up if store in swaps and swaps[store][0] <= minute < swaps[store][1])
+            program.stdin.write("".join(f"{stamp},S{store},b\n" for store in retired))
     program.stdin.close()
     assert program.wait() == 0
 
@@ -67,7 +77,7 @@ for name, _, *minutes, _, _, availability in rows:
 
 listed = sorted((one.stop < PERIOD, one.start, store, one) for store in range(STORES) for one in faults[store])
 assert [" ".join(line.split()) for line in repairs.splitlines() if re.match(r"S\d", line)] == [
-    f"S{store} b {clock(began)} {clock(one.stop) if is_back else 'not back'}"
+    f"S{store} {in_service(store, began)} {clock(began)} {clock(one.stop) if is_back else 'not back'}"
     f" {alone(one)} {alone(one)} 0 {1 if is_back else '-'}"
     for is_back, began, store, one in listed
 ]
@@ -85,4 +95,6 @@ for strip, row in zip(strips, rows):
         assert any(start <= x < start + length and length >= 3 for start, length in marks[-1]), row[0]
     texts = [text.text for text in strip.findall("{*}text")]
     assert row[-1] in texts, row[0]
-    assert ("b not back" in texts) == (int(row[0][1:]) % 25 == 0), row[0]
+    store = int(row[0][1:])
+    warnings = [text for text in texts if text.endswith("not back")]
+    assert warnings == [f"{in_service(store, PERIOD)} not back"] * (store % 25 == 0), row[0]
