@@ -293,6 +293,18 @@ pub fn of_store(servers: Servers, monitor_silent: Spans, cadence: Cadence) -> Si
       and (includes(result.b.list, stretch) or not is_long_absence(stretch, b, unheard, cadence))
   }
 
+  // Whatever a retired server sends, a server that's long absent while the monitor listens is
+  // silent all that time, unless its store is cut off in it or next to it.
+  claim every stretch: Span {
+    excused = monitor_silent.list
+    if every minute in stretch.start - 1..stretch.end + 1 {
+      not covers(result.cut_off.list, minute)
+    } {
+      (includes(result.a.list, stretch) or not is_long_absence(stretch, a, excused, cadence))
+        and (includes(result.b.list, stretch) or not is_long_absence(stretch, b, excused, cadence))
+    }
+  }
+
   // A store is cut off exactly when its servers and their retired names are silent as one.
   claim every minute in earliest..latest {
     covers(result.cut_off.list, minute) == is_silent(all, monitor_silent.list, cadence, minute)
