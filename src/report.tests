@@ -1,10 +1,12 @@
 // Tests one store of a report, on faults that shrink to a small example.
+import random
 import time
 import ./model { flags, log_minutes }
 import ./picture
 import ./printout
 import ./repairs { Repairs }
 import ./sketches { span }
+import ./timeline { State }
 
 type LogMinute = Int where 0 <= it < log_minutes
 type Small = Int where 1 <= it <= 4
@@ -146,4 +148,83 @@ test "a swap with no gap costs the store nothing" (
   found = Report.of(stores, heard, settings)
   expect found.stores[0].minutes(:healthy) == log_minutes
   expect Repairs.of(stores, heard, found).faults == []
+}
+
+// Returns the log's lines for a sender that's heard at each of `seconds`.
+fn lines_of(sender: Str, seconds: [Int]) -> List<Text> {
+  seconds.map(second => "{time.format(Moment.from_seconds(second))},{sender}")
+}
+
+// Returns the state of the first store in each of the log's first `minutes`.
+fn states_of(stores: [Store], lines: [Text], cadence: Cadence, minutes: Int) -> List<State> {
+  var log = heartbeats.Reader.new(stores, cadence)
+  log.add_line("time,store,server")
+  for line in lines { log.add_line(line) }
+  settings = Settings { period: span(0, minutes), clocks: Zone.new_utc(), cadence, together: 3 }
+  timeline = Report.of(stores, log.finish(), settings).stores[0].timeline
+  timeline.flat_map(segment => List.filled(segment.span.length(), segment.state))
+}
+
+// Returns a monitor's heartbeats until past `minutes`. Each gap is at least `shortest` seconds and
+// less than half as long again, so they're all on time.
+fn on_time_heartbeats(seed: u64, shortest: Int, minutes: Int) -> List<Int> {
+  var rng = random.new(seed)
+  var seconds: List<Int> = [rng.below(60)]
+  spread = rng.between(1, shortest / 2)
+  while seconds[seconds.size - 1] < 60 * minutes {
+    seconds.push(seconds[seconds.size - 1] + shortest + rng.below(spread))
+  }
+
+  seconds
+}
+
+// Returns the lines of a store whose servers send by the clock, except during `outage`.
+fn store_lines(store: Str, interval: Int, minutes: Int, outage: Span?) -> List<Text> {
+  seconds = List
+    .filled_by(minutes, minute => minute)
+    .filter(minute => minute % interval == 0)
+    .filter(minute => not (outage is some(down) and down.start <= minute < down.end))
+    .map(minute => 60 * minute + 10)
+  lines_of("{store},a", seconds) + lines_of("{store},b", seconds)
+}
+
+type AboutAMinute = Int where 40 <= it <= 80
+
+// This goes by what really happened, and not by the rules.
+test "a monitor that logs about once a minute, always on time, never hides an outage" (
+  seed: u64,
+  shortest_gap: AboutAMinute,
+  interval: Interval,
+  misses: Small,
+  outage: (Small, Small),
+  is_whole_chain: Bool,
+) {
+  minutes = 12 * interval
+  down = span(outage.0 * interval, (outage.0 + misses + outage.1 - 1) * interval)
+  lines = lines_of("monitor,", on_time_heartbeats(seed, shortest_gap, minutes))
+    + store_lines("Ayr", interval, minutes, down)
+    + store_lines("Rye", interval, minutes, if is_whole_chain { down } else { none })
+  stores = chain.read_stores("store,region,hours\nAyr,N,24/7\nRye,N,24/7", Zone.new_utc())
+  for minute, state in states_of(stores, lines, Cadence { interval, misses }, minutes) {
+    expect state == if down.start <= minute < down.end { :cut_off } else { :healthy }
+  }
+}
+
+type SlowGap = Int where 80 <= it <= 600
+
+test "however slow an on-time monitor is, the whole chain is cut off between its heartbeats" (
+  seed: u64,
+  shortest_gap: SlowGap,
+  interval: Small,
+  misses: Small,
+  start: LogMinute,
+) {
+  down = span(interval * (1 + start), interval * (1 + start + 60))
+  minutes = down.end + 20
+  own = on_time_heartbeats(seed, shortest_gap, minutes)
+  lines = lines_of("monitor,", own) + store_lines("Ayr", interval, minutes, down)
+  stores = chain.read_stores("store,region,hours\nAyr,N,24/7", Zone.new_utc())
+  states = states_of(stores, lines, Cadence { interval, misses }, minutes)
+  during = own.map(second => second / 60).filter(minute => down.start <= minute < down.end)
+  for minute in during[0]..=during[during.size - 1] { expect states[minute] == :cut_off }
 }
