@@ -21,14 +21,17 @@ Nobody could be asked, so each has the answer that the program gives today.
 13. A retired server never hides a failure of the one that replaced it.
 14. A swap with no gap in heartbeats costs the store nothing: no fault, and no minute on one server.
 15. If the `replaced` column is missing or empty, it changes no report or picture.
+16. A monitor that logs about once a minute, always on time, never hides an outage.
 
 ## Other rules
 - Time before the log's first heartbeat and after its last is unknown.
 - Heartbeats outside the period are used too, so an outage that began earlier keeps its true start.
-- The monitor's own interval is the median gap between its own heartbeats, and applies from the first of them to the last. So if they pause while few stores are heard, that time is unknown. Everywhere else, "the interval" is the servers'.
+- The monitor's own interval is the median gap between its own heartbeats, and applies from the first of them to the last. So if one is late while few stores are heard, that time is unknown. Everywhere else, "the interval" is the servers'.
+- To tell whether the monitor is on time, fractions of a second are dropped, and its rows in the same second are one heartbeat. The median of an even number of gaps is the longer of the middle two.
+- A monitor that's slower than the servers can still be called silent at each end of a whole-chain outage, between the last store that's heard and its own next heartbeat, and between its last and the first store that's back.
 - Without the monitor's own heartbeats, a monitor that keeps crashing for less than `--interval` can show as stores being cut off.
 - Times count in whole minutes, so a heartbeat that slips into the next minute is missed. Two lost heartbeats and a late one are an outage, and with `--misses 1` the late one is enough.
-- A monitor that comes back for less than the interval plus two minutes is still taken to be silent.
+- A monitor that comes back for less than the interval plus two minutes is still taken to be silent, even if its own heartbeats are on time then.
 - A heartbeat that was due in the minute just before or after a silence of the monitor doesn't count as missed. After a silence, only whole intervals count.
 - A server is judged in the same way on time when its store was heard, so a store's outage doesn't also show as a failed server. With `--misses 1`, the server that's due first can still show as failed just before the outage.
 - If a store's first missed heartbeat was due in the minute before the monitor fell silent, it isn't cut off in that minute. A store that was already cut off stays so.

@@ -25,7 +25,7 @@ pub type Reader {
   positions: Map<Text, Int>,
   servers: List<List<List<Sender>>>,  // Each store has up to two servers, each with its names.
   minutes: Set<Minute> = Set(),
-  monitor_minutes: Set<Minute> = Set(),
+  monitor_seconds: Set<Int> = Set(),
 }
 
 pub fn Reader.new(stores: [Store], cadence: Cadence) -> Reader {
@@ -58,7 +58,7 @@ fn Reader.add_row(edit self, row: Row) {
   minute = calendar.minute_of(moment)
   _ = @minutes.add(minute)
   if row.store == chain.monitor_name {
-    _ = @monitor_minutes.add(minute)
+    _ = @monitor_seconds.add(moment.seconds())
     return
   }
 
@@ -87,7 +87,7 @@ pub fn Reader.finish(take self) -> Heard {
 
   Heard {
     any_heard: Spans.of(@minutes.map(minute => Span { start: minute, end: minute + 1 })),
-    pulse: Pulse.of(@monitor_minutes),
+    pulse: Pulse.of(@monitor_seconds),
     stores: @servers.map(pair => Servers { a: server_at(pair, 0), b: server_at(pair, 1) }),
   }
 }

@@ -16,8 +16,23 @@ fn run_around(set: [Bool], minute: Int) -> (Int, Int) {
   (start, end)
 }
 
-// `own` has the monitor's own heartbeats.
-pub fn unknown(heard: [Bool], own: [Bool], interval: Int) -> List<Bool> {
+// Returns the first and end minutes of the time between each on-time heartbeat and the one before.
+fn on_time_waits(seconds: [Int]) -> List<(Int, Int)> {
+  var pairs = List<(Int, Int)>()
+  for at in 1..seconds.size { pairs.push((seconds[at - 1], seconds[at])) }
+
+  // A gap is on time if at least half of the gaps are more than two thirds of it.
+  pairs
+    .filter(
+      ((from, to)) => 2 * pairs.count(((a, b)) => 3 * (b - a) > 2 * (to - from)) >= pairs.size
+    )
+    .map(((from, to)) => (from / 60 + 1, to / 60))
+}
+
+// `seconds` has the monitor's own heartbeats, in order.
+pub fn unknown(heard: [Bool], seconds: [Int], interval: Int) -> List<Bool> {
+  own = flags(minute => seconds.any(second => second / 60 == minute))
+  listening = on_time_waits(seconds)
   var waits = List<Int>()
   for minute, is_sent in own {
     if is_sent and own[minute + 1..].find(true) is some(skipped) { waits.push(skipped + 1) }
@@ -29,7 +44,7 @@ pub fn unknown(heard: [Bool], own: [Bool], interval: Int) -> List<Bool> {
       and own[minute..].has(true)
       and 2 * waits.count(wait => wait <= end - start) > waits.size
     is_long = start == 0 or end == log_minutes or end - start >= interval
-    not heard[minute] and (is_long or is_overdue)
+    not heard[minute] and (is_long or is_overdue) and not listening.has((start, end))
   })
 
   flags(minute => {

@@ -64,7 +64,8 @@ test "a report agrees with the model" (
 
   found = Report.of(stores, log.finish(), settings)
 
-  unknown = model.unknown(flags(m => a[m] or b[m] or other[m] or own[m]), own, interval)
+  own_seconds = List.filled_by(log_minutes, m => 60 * m + 59).filter(second => own[second / 60])
+  unknown = model.unknown(flags(m => a[m] or b[m] or other[m] or own[m]), own_seconds, interval)
   expected = model.store(a, b, unknown, planned, cadence).states
   store = found.stores[0]
   expect store.timeline.flat_map(segment => List.filled(segment.span.length(), segment.state))

@@ -22,7 +22,7 @@ pub type Scene {
   pub readonly from: Int,
   pub readonly until: Int,
   servers: List<List<Sender>>,  // Two for each shop, each with its names, oldest first.
-  monitor_beats: List<Bool>,
+  monitor_seconds: List<Int>,
   windows: List<Stretch>,
 }
 
@@ -46,6 +46,25 @@ fn stretches(edit rng: random.Rng, most: Int, longest: Int) -> List<Stretch> {
   }
 
   drawn
+}
+
+// The monitor logs nothing, or somewhere in each minute, or at a pace of its own that wavers.
+fn own_heartbeats(edit rng: random.Rng) -> List<Int> {
+  var seconds = List<Int>()
+  match rng.below(3) {
+    0 => {}
+    1 => for minute in 0..log_minutes { seconds.push(60 * minute + rng.below(60)) }
+    else => {
+      (shortest, spread) = (rng.between(20, 200), rng.between(1, 90))
+      var second = rng.below(shortest)
+      while second < 60 * log_minutes {
+        seconds.push(second)
+        second += shortest + rng.below(spread)
+      }
+    }
+  }
+
+  seconds
 }
 
 pub fn Scene.draw(edit rng: random.Rng) -> Scene {
@@ -89,7 +108,7 @@ pub fn Scene.draw(edit rng: random.Rng) -> Scene {
     from: max(0, rng.between(-20, 44)),
     until: min(log_minutes, rng.between(45, log_minutes + 20)),
     servers,
-    monitor_beats: if rng.chance(0.5) { is_listening } else { flags(_ => false) },
+    monitor_seconds: own_heartbeats(edit rng).filter(second => is_listening[second / 60]),
     windows: stretches(edit rng, 5, 15),
   }
 }
@@ -153,7 +172,10 @@ pub fn Scene.log_file(self, edit rng: random.Rng) -> Text {
   var lines = List<Text>()
   for minute in 0..log_minutes {
     time = "{@stamp(minute)}:{rng.below(60).zero_pad(2)}Z"
-    if @monitor_beats[minute] { lines.push("{time},monitor,\n") }
+    for second in @monitor_seconds.filter(one => one / 60 == minute) {
+      lines.push("{@stamp(minute)}:{(second % 60).zero_pad(2)}Z,monitor,\n")
+    }
+
     for server, senders in @servers {
       for sender in senders {
         if sender.beats[minute] {
@@ -188,10 +210,11 @@ pub data Expected {
 
 pub fn Scene.expected(self) -> Expected {
   heard = flags(minute => {
-    @monitor_beats[minute] or @servers.any(senders => senders.any(sender => sender.beats[minute]))
+    @monitor_seconds.any(second => second / 60 == minute)
+      or @servers.any(senders => senders.any(sender => sender.beats[minute]))
   })
 
-  unknown = model.unknown(heard, @monitor_beats, @cadence.interval)
+  unknown = model.unknown(heard, @monitor_seconds, @cadence.interval)
   var rows = List<Row>(), outages = List<model.Outage>(), faults = List<model.Fault>()
   for at, shop in Shop.all {
     planned = flags(minute => @windows.any(window => window.reaches(shop) and window.has(minute)))

@@ -54,27 +54,65 @@ pub spec fn Silences.has_silent_server(self, minute: Int) -> Bool {
   covers(@a.list, minute) or covers(@b.list, minute)
 }
 
-// The monitor's own heartbeats usually come every `interval` minutes, from the first to the last.
-pub data Pulse { interval: Int, lasting: Span }
+// The monitor's own heartbeats, which came at `seconds` since 1970. They usually come every
+// `interval` minutes from the first to the last, which is `usual_gap` when it's counted in seconds.
+pub type Pulse { seconds: List<Int>, usual_gap: Int, interval: Int, lasting: Span }
+  claim @seconds.is_sorted()
 
-// Takes the median gap, so that neither a crash nor a restart's early heartbeat sets the interval.
-pub fn Pulse.of(heartbeats: Set<Minute>) -> Pulse? {
-  minutes = heartbeats.keys().sorted()
+pub fn Pulse.of(heartbeats: Set<Int>) -> Pulse? {
+  seconds = heartbeats.keys().sorted()
+  var minutes = seconds.map(second => second.floor_div(60))
+  minutes.dedup()
   if minutes.size < 2 { return none }
-  gaps = List.filled_by(minutes.size - 1, at => minutes[at + 1] - minutes[at]).sorted()
   Pulse {
-    interval: gaps[gaps.size / 2],
+    usual_gap: median_gap(seconds),
+    seconds,
+    interval: median_gap(minutes),
     lasting: Span { start: minutes[0], end: minutes[minutes.size - 1] },
   }
 }
 
-// Whether `minute` is part of a whole interval in which nobody was heard. That's the servers'
-// interval, or the monitor's own while it has a pulse.
+// With the median, neither a crash nor a restart's early heartbeat sets the usual gap.
+fn median_gap(times: [Int]) -> Int {
+  require times.size >= 2
+
+  gaps = List.filled_by(times.size - 1, at => times[at + 1] - times[at]).sorted()
+  gaps[gaps.size / 2]
+}
+
+spec fn Pulse.minute_at(self, at: Int) -> Int { @seconds[at].floor_div(60) }
+
+spec fn Pulse.is_on_time(self, at: Int) -> Bool {
+  2 * (@seconds[at] - @seconds[at - 1]) < 3 * @usual_gap
+}
+
+// Whether a heartbeat came in the minute before `run`, and the next came on time in the one after.
+spec fn is_bridged(run: Span, pulse: Pulse?) -> Bool {
+  pulse is some(own) and any at in 1..own.seconds.size {
+    own.minute_at(at - 1) == run.start - 1 and own.minute_at(at) == run.end and own.is_on_time(at)
+  }
+}
+
+fn Pulse.bridges(self, run: Span) -> Bool {
+  claim result == is_bridged(run, self)
+
+  next = @seconds.partition_point(second => second < 60 * run.start)
+  if next == 0 or next == @seconds.size { return false }
+  (before, after) = (@seconds[next - 1], @seconds[next])
+  before.floor_div(60) == run.start - 1
+    and after.floor_div(60) == run.end
+    and 2 * (after - before) < 3 * @usual_gap
+}
+
+// Whether `minute` is in a run in which nobody was heard for a whole interval, and which the
+// monitor's own heartbeats don't bridge. That's the servers' interval, or the monitor's own while
+// it has a pulse.
 pub spec fn is_quiet(heard: [Span], pulse: Pulse?, interval: Int, minute: Int) -> Bool {
   any quiet: Span {
     quiet.start <= minute < quiet.end
-      and avoids(heard, quiet)
+      and is_gap(heard, quiet)
       and (quiet.end - quiet.start >= interval or skips_a_beat(quiet, pulse))
+      and not is_bridged(quiet, pulse)
   }
 }
 
@@ -100,9 +138,11 @@ pub spec fn is_monitor_silent(heard: [Span], pulse: Pulse?, interval: Int, minut
 
 // Returns when the monitor wasn't listening, given the minutes in which it heard from anyone.
 pub fn of_monitor(heard: Spans, pulse: Pulse?, interval: Positive) -> Spans {
-  // A whole interval without a heartbeat is always a silence, from its first minute to its last.
+  // A whole interval without a heartbeat is a silence from its first minute to its last, unless
+  // it's just the wait for one of the monitor's own that came on time.
   claim every gap in heard.gaps() {
-    if gap.end - gap.start >= interval or skips_a_beat(gap, pulse) {
+    if (gap.end - gap.start >= interval or skips_a_beat(gap, pulse))
+        and not is_bridged(gap, pulse) {
       every minute in gap.start..gap.end { covers(result.list, minute) }
     }
   }
@@ -135,17 +175,11 @@ fn quiet_gaps(heard: Spans, pulse: Pulse?, interval: Positive) -> List<Span> {
   }
 
   gaps = heard.gaps()
-  prove every quiet: Span {
-    if avoids(heard.list, quiet) {
-      any gap in gaps { gap.start <= quiet.start and quiet.end <= gap.end }
-    }
-  } by {
-    spans.lies_in_one(gaps, quiet)
-  }
-
+  proof gaps_are_listed(heard.list, gaps)
   gaps.filter(gap => {
-    gap.length() >= interval
-      or (pulse is some(own) and gap.length() >= own.interval and gap.clip(own.lasting) is not none)
+    own = pulse else return gap.length() >= interval
+    skips_own = gap.length() >= own.interval and gap.clip(own.lasting) is not none
+    (gap.length() >= interval or skips_own) and not own.bridges(gap)
   })
 }
 

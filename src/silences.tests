@@ -2,9 +2,9 @@ import ./sketches { marked, sketch_of, span }
 
 // An x is a store's heartbeat, and an o is the monitor's own.
 fn monitor(heard: Str, interval: Positive = 1) -> Text {
-  var own = Set<Minute>()
+  var own = Set<Int>()
   for minute, mark in heard.bytes {
-    if mark == 'o' { _ = own.add(minute) }
+    if mark == 'o' { _ = own.add(60 * minute) }
   }
 
   sketch_of(of_monitor(marked(heard.replace("o", "x")), Pulse.of(own), interval), heard.size)
@@ -37,6 +37,11 @@ test "the monitor's own interval is enough for a silence, from its first heartbe
 
 test "the monitor's own heartbeats don't hide a silence, however seldom they come" {
   expect monitor("oxxxoxxxo..xoxxxo") == ".........xx......"
+}
+
+test "the wait for an on-time heartbeat isn't a silence, unless it's part of a brief return" {
+  expect monitor("o.o.o.o...o.o.o.o") == ".......xxx......."
+  expect monitor("o.o.o.o...o.o...o.o.o.o", interval: 2) == ".......xxxxxxxxx......."
 }
 
 test "a monitor that only comes back for a moment is still silent" {
@@ -108,7 +113,7 @@ fn listen(
     if (second + phases.1 * 5) % (cadence.interval * 60) == 0 { b.push(cadence.vouched_by(minute)) }
   }
 
-  pulse = if has_pulse { Pulse.of(Set.of(heard.map(one => one.start))) } else { none }
+  pulse = if has_pulse { Pulse.of(Set.of(heard.map(one => 60 * one.start))) } else { none }
   monitor_silent = of_monitor(Spans.of(heard), pulse, cadence.interval)
   (monitor_silent, of_store(pair(Spans.of(a), Spans.of(b)), monitor_silent, cadence))
 }

@@ -7,13 +7,6 @@ pub proof fn ends_are_outside(spans: [Span]) {
   }
 }
 
-pub proof fn lies_in_one(spans: [Span], stretch: Span) {
-  require are_apart(spans), includes(spans, stretch)
-  claim any span in spans { span.start <= stretch.start and stretch.end <= span.end }
-
-  ends_are_outside(spans)
-}
-
 pub proof fn count_splits(start: Int, middle: Int, end: Int, is_counted: fn(Int) -> Bool) {
   require start <= middle <= end
   claim count_minutes(start, end, is_counted)
