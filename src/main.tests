@@ -1114,3 +1114,88 @@ test "quiet minutes are still a silence unless the monitor's own heartbeats are 
     expected,
   )
 }
+
+test "a dead server is noticed when its store is heard for only two minutes at a time"
+    with scenarios {
+  log = log_of(
+    [
+      ("monitor,", "xxxxxxxxxxxxxxxxxxxxxxxxxxxxxxxxxxxxxxxx"),
+      ("Leeds,a", "xxxxx.....xx........xx........xx........"),
+      ("Leeds,b", "xxxxx..................................."),
+      ("York,a", "xxxxx..................................."),
+      ("York,b", "xx........xx........xx........xx........"),
+      ("York,c", "..xxx..................................."),
+    ],
+    start: "2027-01-04T09:00",
+  )
+  expected = """
+    2027-01-04 09:00 until 2027-01-04 09:40, UTC (40 minutes)
+
+    Store  Region  Healthy  One server  Cut off  Maintenance  Unknown  Open, up  Open, down  Availability
+    Leeds  North         5           6       29            0        0        11          29        27.50%
+    York   North         5           6       29            0        0        11          29        27.50%
+
+    Incident  Began             Length  Open, down  Reach        Stores
+           1  2027-01-04 09:05      5m          10  Whole chain  Leeds, York
+           2  2027-01-04 09:12      8m          16  Whole chain  Leeds, York
+           3  2027-01-04 09:22      8m          16  Whole chain  Leeds, York
+           4  2027-01-04 09:32      8m          16  Whole chain  Leeds, York
+
+    Server faults: 3, not back: 3
+
+    Store  Server  Began                Heard again  One server  Open  Cut off  Shared
+    Leeds  b       by 2027-01-04 09:10  not back              6     6       24       1
+    York   a       by 2027-01-04 09:10  not back              6     6       24       1
+    York   c       by 2027-01-04 09:10  not back              6     6       24       1
+
+    Shared  Began                Faults  Not back  Reach        Stores
+         1  by 2027-01-04 09:10       3         3  Whole chain  Leeds, York
+
+    """
+  expect_report(
+    "--from 2027-01-04T09:00 --until 2027-01-04T09:40",
+    "Leeds,North,24/7,\nYork,North,24/7,b > c",
+    log,
+    expected,
+    columns: with_replaced,
+  )
+}
+
+test "a server is silent once it's overdue for five minutes between outages, and not for four"
+    with scenarios {
+  log = log_of(
+    [
+      ("monitor,", "xxxxxxxxxxxxxxxxxxxxxxxxxxxxxxxxxxxxxxxx"),
+      ("Leeds,a", "xxxxx.....xx........xx..........xxxxxxxx"),
+      ("Leeds,b", "xxxxx...........................xxxxxxxx"),
+      ("York,a", "xxxxx.....xx........xx....x.....xxxxxxxx"),
+      ("York,b", "xxxxx...........................xxxxxxxx"),
+    ],
+    start: "2027-01-04T09:00",
+  )
+  expected = """
+    2027-01-04 09:00 until 2027-01-04 09:40, UTC (40 minutes)
+
+    Store  Region  Healthy  One server  Cut off  Maintenance  Unknown  Open, up  Open, down  Availability
+    Leeds  North        17           0       23            0        0        17          23        42.50%
+    York   North        13           5       22            0        0        18          22        45.00%
+
+    Incident  Began             Length  Open, down  Reach         Stores
+           1  2027-01-04 09:05      5m          10  Whole chain   Leeds, York
+           2  2027-01-04 09:12      8m          16  Whole chain   Leeds, York
+           3  2027-01-04 09:22     10m          14  Whole chain   Leeds, York
+           4  2027-01-04 09:27      5m           5  Single store  York
+
+    Server faults: 1, not back: 0
+
+    Store  Server  Began                Heard again       One server  Open  Cut off  Shared
+    York   b       by 2027-01-04 09:10  2027-01-04 09:32           5     5       17       -
+
+    """
+  expect_report(
+    "--from 2027-01-04T09:00 --until 2027-01-04T09:40",
+    "Leeds,North,24/7\nYork,North,24/7",
+    log,
+    expected,
+  )
+}
