@@ -124,6 +124,15 @@ pub fn evidence_for(
 
   claim result.open == store.hours.during(period, store.clocks)
 
+  // However often its line drops, a store with a dead server doesn't go on reading healthy.
+  claim every minute: Int {
+    unheard = result.silences.cut_off.list + monitor_silent.list
+    if silences.is_long_dead(servers.a.vouched.list, unheard, cadence, minute)
+        or silences.is_long_dead(servers.b.vouched.list, unheard, cadence, minute) {
+      result.state_at(minute) != :healthy
+    }
+  }
+
   Evidence {
     monitor_silent,
     silences: silences.of_store(servers, monitor_silent, cadence),

@@ -283,6 +283,17 @@ pub spec fn is_ordinary_wait(vouched: [Span], excused: [Span], interval: Int, mi
   }
 }
 
+// Whether a server has been overdue for the misses that are allowed and two intervals more, in all
+// the minutes up to this one when its store was heard, and isn't about to come back.
+pub spec fn is_long_dead(vouched: [Span], unheard: [Span], cadence: Cadence, minute: Int) -> Bool {
+  any wait: Span {
+    avoids(vouched, wait)
+      and wait.start <= minute < wait.end - cadence.interval - 1
+      and count_minutes(wait.start, minute + 1, one => not covers(unheard, one))
+        >= (cadence.misses + 2) * cadence.interval
+  }
+}
+
 pub fn of_store(servers: Servers, monitor_silent: Spans, cadence: Cadence) -> Silences {
   spec a = servers.a.vouched.list
   spec b = servers.b.vouched.list
