@@ -1,9 +1,7 @@
 # Notes
 
 ## Open questions about the spec
-Nobody could be asked, so each has the answer that the program gives today.
-
-- **Is a store cut off when only a retired server is heard?** No. The ticket says that a retired server is no longer one of the store's two, but rule 3 says that a store isn't cut off when one of its heartbeats arrives, and that was kept. So both servers get a fault, and the minutes are "One server", which counts as up. A store with no working server can read 100% until its old one is unplugged.
+None.
 
 ## Rules that must always hold
 1. Each store's minutes in all states add up exactly to the reporting period.
@@ -22,6 +20,7 @@ Nobody could be asked, so each has the answer that the program gives today.
 14. A swap with no gap in heartbeats costs the store nothing: no fault, and no minute on one server.
 15. If the `replaced` column is missing or empty, it changes no report or picture.
 16. A monitor that logs about once a minute, always on time, never hides an outage.
+17. However often its line drops, a store never reads healthy once a dead server has been overdue for (`--misses` + 2) × `--interval` minutes in all, while the store was neither cut off nor unknown.
 
 ## Other rules
 - Time before the log's first heartbeat and after its last is unknown.
@@ -34,6 +33,7 @@ Nobody could be asked, so each has the answer that the program gives today.
 - A monitor that comes back for less than the interval plus two minutes is still taken to be silent, even if its own heartbeats are on time then.
 - A heartbeat that was due in the minute just before or after a silence of the monitor doesn't count as missed. After a silence, only whole intervals count.
 - A server is judged in the same way on time when its store was heard, so a store's outage doesn't also show as a failed server. With `--misses 1`, the server that's due first can still show as failed just before the outage.
+- Toward a server's overdue minutes in all, a store that's wholly silent in a window is taken as cut off, so those minutes don't count. The minutes next to an outage or a silent monitor do.
 - If a store's first missed heartbeat was due in the minute before the monitor fell silent, it isn't cut off in that minute. A store that was already cut off stays so.
 - A store that's heard at most an interval after the minute in which the monitor came back is taken to have recovered during the silence. So is a server that's heard that soon after its store came back.
 - A store that stays unheard for longer is down from the moment the monitor comes back. So one whose planned work begins just after that gets a short outage before its window.

@@ -53,7 +53,7 @@ pub fn unknown(heard: [Bool], seconds: [Int], interval: Int) -> List<Bool> {
   })
 }
 
-fn silent(beats: [Bool], excused: [Bool], cadence: Cadence) -> List<Bool> {
+fn silent(beats: [Bool], excused: [Bool], cadence: Cadence, is_server: Bool) -> List<Bool> {
   overdue = flags(minute => not beats[max(0, minute - cadence.interval + 1)..minute + 1].has(true))
   judged = flags(minute => [-1, 0, 1].all(step => excused.get(minute + step) == false))
   flags(minute => {
@@ -67,12 +67,15 @@ fn silent(beats: [Bool], excused: [Bool], cadence: Cadence) -> List<Bool> {
       }
     }
 
+    in_all = excused[start..end].count(is_excused => not is_excused)
+    is_too_long =
+      missed >= cadence.misses or (is_server and in_all >= (cadence.misses + 2) * cadence.interval)
     is_at_edge =
       minute == start and start > 0 and not excused[minute] and excused.get(minute + 1) != false
     may_be_back = end < log_minutes
       and flags(at => excused[at] and at <= minute and end - at <= cadence.interval + 1).has(true)
     is_let_off = is_at_edge or may_be_back
-    not beats.has(true) or (overdue[minute] and missed >= cadence.misses and not is_let_off)
+    not beats.has(true) or (overdue[minute] and is_too_long and not is_let_off)
   })
 }
 
@@ -112,9 +115,10 @@ pub fn store(
   retired: [Bool] = [],
 ) -> Store {
   reached = flags(minute => a[minute] or b[minute] or retired.get(minute) == true)
-  cut_off = silent(reached, is_unknown, cadence)
+  cut_off = silent(reached, is_unknown, cadence, is_server: false)
   unheard = flags(minute => is_unknown[minute] or cut_off[minute])
-  (a_silent, b_silent) = (silent(a, unheard, cadence), silent(b, unheard, cadence))
+  a_silent = silent(a, unheard, cadence, is_server: true)
+  b_silent = silent(b, unheard, cadence, is_server: true)
   states = List.filled_by(log_minutes, minute => {
     if is_unknown[minute] { return State.unknown }
     if not (cut_off[minute] or a_silent[minute] or b_silent[minute]) { return :healthy }

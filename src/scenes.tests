@@ -48,6 +48,21 @@ fn stretches(edit rng: random.Rng, most: Int, longest: Int) -> List<Stretch> {
   drawn
 }
 
+// Returns the cuts of a line that keeps dropping, and is only up for a moment each time.
+fn dropping_line(edit rng: random.Rng, interval: Int) -> List<Stretch> {
+  var cuts = List<Stretch>()
+  for spell in stretches(edit rng, 2, log_minutes) {
+    var start = spell.start
+    while start < spell.end {
+      end = start + rng.between(2, 4) * interval
+      cuts.push(Stretch { stores: spell.stores, start, end })
+      start = end + rng.between(1, 2)
+    }
+  }
+
+  cuts
+}
+
 // The monitor logs nothing, or somewhere in each minute, or at a pace of its own that wavers.
 fn own_heartbeats(edit rng: random.Rng) -> List<Int> {
   var seconds = List<Int>()
@@ -70,7 +85,7 @@ fn own_heartbeats(edit rng: random.Rng) -> List<Int> {
 pub fn Scene.draw(edit rng: random.Rng) -> Scene {
   interval = rng.between(1, 3)
   crashes = stretches(edit rng, 3, 12)
-  cuts = stretches(edit rng, 8, 30)
+  cuts = stretches(edit rng, 8, 30) + dropping_line(edit rng, interval)
   is_listening = flags(minute => not crashes.any(crash => crash.has(minute)))
   most_swaps = if rng.chance(0.5) { 2 } else { 0 }
   var servers = List<List<Sender>>()

@@ -234,6 +234,19 @@ spec fn count_missed(excused: [Span], interval: Positive, gap: Span) -> Int {
   count_minutes(gap.start, gap.end, minute => is_missed(excused, interval, gap.start, minute))
 }
 
+// What's being judged: a whole store, or one of its servers.
+type Level = store | server
+
+spec fn count_overdue(excused: [Span], gap: Span) -> Int {
+  count_minutes(gap.start, gap.end, minute => not covers(excused, minute))
+}
+
+// Whether enough of a gap's heartbeats were missed, or it's a server's and is too long in all.
+spec fn is_too_long(gap: Span, level: Level, excused: [Span], cadence: Cadence) -> Bool {
+  count_missed(excused, cadence.interval, gap) >= cadence.misses
+    or (level == :server and count_overdue(excused, gap) >= (cadence.misses + 2) * cadence.interval)
+}
+
 // Whether `gap` runs from one vouched minute to the next.
 spec fn is_gap(vouched: [Span], gap: Span) -> Bool {
   avoids(vouched, gap)
@@ -241,20 +254,31 @@ spec fn is_gap(vouched: [Span], gap: Span) -> Bool {
     and (gap.end == latest or covers(vouched, gap.end))
 }
 
-// Whether `minute` is in the gap, and enough of the gap's heartbeats were missed. Its first minute
-// is let off if excused time begins in the next. So is all that follows excused time, if the
-// gap ends within an interval of that.
-spec fn is_silenced_by(gap: Span, excused: [Span], cadence: Cadence, minute: Int) -> Bool {
+// Whether `minute` is in a gap that's too long. Its first minute is let off if excused time begins
+// in the next. So is all that follows excused time, if the gap ends within an interval of that.
+spec fn is_silenced_by(
+  gap: Span,
+  level: Level,
+  excused: [Span],
+  cadence: Cadence,
+  minute: Int,
+) -> Bool {
   gap.start <= minute < gap.end
-    and count_missed(excused, cadence.interval, gap) >= cadence.misses
+    and is_too_long(gap, level, excused, cadence)
     and not (minute == gap.start and covers(excused, minute + 1) and not covers(excused, minute))
     and every earlier in gap.end - cadence.interval - 1..minute + 1 { not covers(excused, earlier) }
 }
 
 // README.md's rule for a server or a store. One that was never heard is silent throughout.
-pub spec fn is_silent(vouched: [Span], excused: [Span], cadence: Cadence, minute: Int) -> Bool {
+spec fn is_silent(
+  level: Level,
+  vouched: [Span],
+  excused: [Span],
+  cadence: Cadence,
+  minute: Int,
+) -> Bool {
   vouched.size == 0 or any gap: Span {
-    is_gap(vouched, gap) and is_silenced_by(gap, excused, cadence, minute)
+    is_gap(vouched, gap) and is_silenced_by(gap, level, excused, cadence, minute)
   }
 }
 
@@ -352,40 +376,43 @@ pub fn of_store(servers: Servers, monitor_silent: Spans, cadence: Cadence) -> Si
 
   // A store is cut off exactly when its servers and their retired names are silent as one.
   claim every minute in earliest..latest {
-    covers(result.cut_off.list, minute) == is_silent(all, monitor_silent.list, cadence, minute)
+    covers(result.cut_off.list, minute)
+      == is_silent(:store, all, monitor_silent.list, cadence, minute)
   }
 
-  // Each server is judged by the same rule, on the time when its store was heard.
+  // Each server is judged on the time when its store was heard.
   claim every minute in earliest..latest {
     unheard = result.cut_off.list + monitor_silent.list
-    covers(result.a.list, minute) == is_silent(a, unheard, cadence, minute)
-      and covers(result.b.list, minute) == is_silent(b, unheard, cadence, minute)
+    covers(result.a.list, minute) == is_silent(:server, a, unheard, cadence, minute)
+      and covers(result.b.list, minute) == is_silent(:server, b, unheard, cadence, minute)
   }
 
   in_service = servers.a.vouched.list + servers.b.vouched.list
   reached = Spans.of(in_service + servers.a.retired.list + servers.b.retired.list)
-  cut_off = find(reached, monitor_silent, cadence)
+  cut_off = find(:store, reached, monitor_silent, cadence)
   store_unheard = cut_off.union(monitor_silent)
   spec unheard = cut_off.list + monitor_silent.list
-  proof only_minutes_matter(reached.list, all, monitor_silent.list, monitor_silent.list, cadence)
-  proof only_minutes_matter(a, a, store_unheard.list, unheard, cadence)
-  proof only_minutes_matter(b, b, store_unheard.list, unheard, cadence)
+  proof only_minutes_matter(
+    :store, reached.list, all, monitor_silent.list, monitor_silent.list, cadence,
+  )
+  proof only_minutes_matter(:server, a, a, store_unheard.list, unheard, cadence)
+  proof only_minutes_matter(:server, b, b, store_unheard.list, unheard, cadence)
   Silences {
     cut_off,
-    a: find(servers.a.vouched, store_unheard, cadence),
-    b: find(servers.b.vouched, store_unheard, cadence),
+    a: find(:server, servers.a.vouched, store_unheard, cadence),
+    b: find(:server, servers.b.vouched, store_unheard, cadence),
   }
 }
 
 // Returns the gaps in `vouched` in which too many heartbeats were missed. Those that were due in
 // `excused` time couldn't have been heard, so they don't count.
-fn find(vouched: Spans, excused: Spans, cadence: Cadence) -> Spans {
+fn find(level: Level, vouched: Spans, excused: Spans, cadence: Cadence) -> Spans {
   claim every minute: Int {
     not (covers(vouched.list, minute) and covers(result.list, minute))
   }
 
   claim every minute in earliest..latest {
-    covers(result.list, minute) == is_silent(vouched.list, excused.list, cadence, minute)
+    covers(result.list, minute) == is_silent(level, vouched.list, excused.list, cadence, minute)
   }
 
   claim every stretch: Span {
@@ -400,15 +427,17 @@ fn find(vouched: Spans, excused: Spans, cadence: Cadence) -> Spans {
   var silences = List<Span>()
   gaps = vouched.gaps()
   proof gaps_are_listed(vouched.list, gaps)
-  proof long_absences_are_silent(vouched.list, gaps, excused.list, cadence)
+  proof long_absences_are_silent(level, vouched.list, gaps, excused.list, cadence)
   for at, gap in gaps {
     invariant every minute: Int {
       covers(silences, minute)
-        == any done in gaps[..at] { is_silenced_by(done, excused.list, cadence, minute) }
+        == any done in gaps[..at] { is_silenced_by(done, level, excused.list, cadence, minute) }
     }
 
     proof parts_count_missed(gap, judged.within(gap), excused.list, cadence.interval)
-    if missed_in(gap, judged, cadence.interval) < cadence.misses { continue }
+    is_silence = missed_in(gap, judged, cadence.interval) >= cadence.misses
+      or (level == :server and is_long_overdue(gap, excused, cadence))
+    if not is_silence { continue }
 
     // A heartbeat that was due in the minute before excused time may have been lost to it.
     is_at_edge = excused.has(gap.start + 1) and not excused.has(gap.start)
@@ -418,6 +447,15 @@ fn find(vouched: Spans, excused: Spans, cadence: Cadence) -> Spans {
   }
 
   Spans.of(silences)
+}
+
+// A store may be heard too briefly between outages for any of a server's heartbeats to count as
+// missed, so its overdue minutes are added up too.
+fn is_long_overdue(gap: Span, excused: Spans, cadence: Cadence) -> Bool {
+  claim result == (count_overdue(excused.list, gap) >= (cadence.misses + 2) * cadence.interval)
+
+  overdue = gap.length() - excused.within(gap).sum(part => part.length())
+  overdue >= (cadence.misses + 2) * cadence.interval
 }
 
 // A sender that's heard within an interval of excused time may have recovered during it, so its

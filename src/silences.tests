@@ -86,6 +86,11 @@ test "a server that's heard within an interval of its store's return isn't blame
   expect store("xxxxxx...xxx", "xx........xx") == ("......xxx...", "..xxxxxx....")
 }
 
+test "a server that's overdue for five minutes in all is silent, with the usual start and end" {
+  expect store("xxx...xx...xx...xxx", "xx...............xx")
+    == ("...xxx..xxx..xxx...", "...xxxxxxxxxxxx....")
+}
+
 test "a server that was never heard is silent, however short the log" {
   expect store("xxx", "...") == ("...", "xxx")
   expect store("...", "...").0 == "xxx"

@@ -65,6 +65,7 @@ proof fn parts_count_missed(gap: Span, parts: [Span], excused: [Span], interval:
 
 // A silence depends on which minutes the spans have, and not on how they're divided.
 proof fn only_minutes_matter(
+  level: Level,
   vouched: [Span],
   same_vouched: [Span],
   excused: [Span],
@@ -74,8 +75,8 @@ proof fn only_minutes_matter(
   require every minute: Int { covers(vouched, minute) == covers(same_vouched, minute) }
   require every minute: Int { covers(excused, minute) == covers(same_excused, minute) }
   claim every minute in earliest..latest {
-    is_silent(vouched, excused, cadence, minute)
-      == is_silent(same_vouched, same_excused, cadence, minute)
+    is_silent(level, vouched, excused, cadence, minute)
+      == is_silent(level, same_vouched, same_excused, cadence, minute)
   }
 
   prove if vouched.size > 0 { covers(vouched, vouched[0].start) }
@@ -109,6 +110,7 @@ proof fn missed_in_stretch(stretch: Span, gap: Span, excused: [Span], cadence: C
 }
 
 proof fn long_absences_are_silent(
+  level: Level,
   vouched: [Span],
   gaps: [Span],
   excused: [Span],
@@ -118,7 +120,9 @@ proof fn long_absences_are_silent(
   require every minute in earliest..latest { covers(gaps, minute) != covers(vouched, minute) }
   claim every stretch: Span {
     if is_long_absence(stretch, vouched, excused, cadence) {
-      every minute in stretch.start..stretch.end { is_silent(vouched, excused, cadence, minute) }
+      every minute in stretch.start..stretch.end {
+        is_silent(level, vouched, excused, cadence, minute)
+      }
     }
   } by {
     gaps_are_listed(vouched, gaps)
