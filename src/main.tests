@@ -1199,3 +1199,42 @@ test "a server is silent once it's overdue for five minutes between outages, and
     expected,
   )
 }
+
+test "the wait for a heartbeat after a window isn't charged, unless it takes a whole interval"
+    with scenarios {
+  leeds = heard_at([0, 10, 85, 100, 115])
+  york = heard_at([0, 90, 105])
+  log = log_of(
+    [
+      ("monitor,", "x".repeat(120)),
+      ("Leeds,a", leeds),
+      ("Leeds,b", leeds),
+      ("York,a", york),
+      ("York,b", york),
+      ("Hull,a", heard_at([0, 15, 30, 45, 60, 75, 90, 105])),
+      ("Hull,b", heard_at([0, 14, 89, 104, 119])),
+    ],
+    start: "2027-01-04T09:00",
+  )
+  expected = """
+    2027-01-04 09:00 until 2027-01-04 11:00, UTC (120 minutes)
+
+    Store  Region  Healthy  One server  Cut off  Maintenance  Unknown  Open, up  Open, down  Availability
+    Leeds  North        60           0        0           60        0        60           0       100.00%
+    York   North        45           0       15           60        0        45          15        75.00%
+    Hull   North        60           0        0           60        0        60           0       100.00%
+
+    Incident  Began             Length  Open, down  Reach         Stores
+           1  2027-01-04 10:15     15m          15  Single store  York
+
+    Server faults: 0, not back: 0
+
+    """
+  expect_report(
+    "--from 2027-01-04T09:00 --until 2027-01-04T11:00 --interval 15",
+    "Leeds,North,24/7\nYork,North,24/7\nHull,North,24/7",
+    log,
+    expected,
+    windows: "region:North,2027-01-04 09:15,2027-01-04 10:15",
+  )
+}
