@@ -109,6 +109,18 @@ pub spec fn History.is_fair_to(
     }
 }
 
+// Whether a sender was overdue as a window ended, and `minute` is part of the wait for a heartbeat
+// that then came within an interval, as a working sender's does.
+spec fn is_wait_after_work(windows: [Span], vouched: [Span], interval: Int, minute: Int) -> Bool {
+  any window in windows {
+    any heard: Minute {
+      window.end <= minute < heard < window.end + interval
+        and covers(vouched, heard)
+        and every earlier in window.end - 1..heard { not covers(vouched, earlier) }
+    }
+  }
+}
+
 pub fn evidence_for(
   store: Store,
   servers: Servers,
@@ -130,6 +142,22 @@ pub fn evidence_for(
     if silences.is_long_dead(servers.a.vouched.list, unheard, cadence, minute)
         or silences.is_long_dead(servers.b.vouched.list, unheard, cadence, minute) {
       result.state_at(minute) != :healthy
+    }
+  }
+
+  // The wait for the next heartbeat after planned work is no outage, and no server's fault.
+  claim every minute: Int {
+    if is_wait_after_work(store.maintenance, servers.all_vouched(), cadence.interval, minute) {
+      not result.is_cut_off_at(minute)
+    }
+  }
+
+  claim every minute: Int {
+    if result.is_on_one_server_at(minute) {
+      not (covers(result.silences.a.list, minute)
+        and is_wait_after_work(store.maintenance, servers.a.vouched.list, cadence.interval, minute))
+        and not (covers(result.silences.b.list, minute)
+        and is_wait_after_work(store.maintenance, servers.b.vouched.list, cadence.interval, minute))
     }
   }
 

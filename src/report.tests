@@ -229,3 +229,33 @@ test "however slow an on-time monitor is, the whole chain is cut off between its
   during = own.map(second => second / 60).filter(minute => down.start <= minute < down.end)
   for minute in during[0]..=during[during.size - 1] { expect states[minute] == :cut_off }
 }
+
+type Second = Int where 0 <= it <= 3600
+
+// Work stops either server, or both, for any part of a window. Otherwise they send on the dot. This
+// too goes by what really happened.
+test "work that ends inside its window is never charged" (
+  interval: Interval,
+  misses: Small,
+  phases: [Second; 2],
+  begun_late: [Second; 2],
+  ended_early: [Second; 2],
+) {
+  window = span(30, 120)
+  minutes = 180
+  var lines = lines_of("monitor,", List.filled_by(minutes, minute => 60 * minute))
+  for at, server in ["a", "b"] {
+    (stops, resumes) =
+      (60 * window.start + 2 * begun_late[at], 60 * window.end - ended_early[at] / 4)
+    due = List.filled_by(
+      minutes / interval,
+      beat => 60 * interval * beat + phases[at] % (60 * interval),
+    )
+    lines.append(lines_of("Ayr,{server}", due.filter(second => not (stops <= second < resumes))))
+  }
+
+  var stores = chain.read_stores("store,region,hours\nAyr,N,24/7", Zone.new_utc())
+  stores[0].maintenance.push(window)
+  states = states_of(stores, lines, Cadence { interval, misses }, minutes)
+  expect states[window.start..window.end + interval].all(state => state is :healthy | :maintenance)
+}
