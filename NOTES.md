@@ -1,7 +1,9 @@
 # Notes
 
 ## Open questions about the spec
-None.
+Nobody could be asked, so each has the answer that the program gives today.
+
+- **With `--misses 1`, is a server excused if planned work restarts it and shifts its heartbeats?** Only if it's silent in the window's last minute. With `--interval 15`, one that's heard at 10:01, is restarted in a window that ends at 10:15, and is next heard at 10:28, is silent from 10:16. The rule for windows doesn't cover that, though rule 18 below would, and the log looks just like a failure after the window.
 
 ## Rules that must always hold
 1. Each store's minutes in all states add up exactly to the reporting period.
@@ -21,6 +23,7 @@ None.
 15. If the `replaced` column is missing or empty, it changes no report or picture.
 16. A monitor that logs about once a minute, always on time, never hides an outage.
 17. However often its line drops, a store never reads healthy once a dead server has been overdue for (`--misses` + 2) × `--interval` minutes in all, while the store was neither cut off nor unknown.
+18. A store whose work ends inside its window is never charged for the wait until its next heartbeat.
 
 ## Other rules
 - Time before the log's first heartbeat and after its last is unknown.
@@ -48,6 +51,8 @@ None.
 - The report's times have no offset, so 01:30 on the night when the clocks go back could be either.
 - Opening hours follow the store's wall clock, and a day's hours can be given only once. Hours past midnight belong to the day on which they began.
 - Only a store that's cut off has an outage. A failure of one server is a fault, and faults are never grouped with outages.
+- Each row of the maintenance file is extended by itself, even if it touches or overlaps another. A retired server's heartbeat ends the store's wait, and not its replacement's.
+- The minutes that are added to a window cover the whole store. So they also excuse its other server, even a dead one.
 - An outage that outlasts a maintenance window begins when the window ends. A window or a silent monitor in the middle of an outage doesn't split it.
 - An incident's start reads "by" a time if the monitor came back to find its first store cut off. Stores that were found that way at one time are grouped.
 - An incident's length runs from its first cut-off minute in the period to its last. An incident that hit every store is called "Whole chain".

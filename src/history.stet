@@ -4,6 +4,7 @@ import ./silences { Cadence, Servers }
 import ./spans { Minute, Span, Spans, count_minutes, covers }
 import ./timeline { Evidence, Segment, State, is_timeline_of, length_where }
 import ./uptime { Uptime, minutes_in }
+import ./windows
 
 // One silence of a whole store. Maintenance or a silent monitor in the middle doesn't split it.
 pub data Outage {
@@ -84,7 +85,7 @@ pub spec fn History.follows(self, evidence: Evidence, period: Span) -> Bool {
 
 // Whether the store is never cut off while a heartbeat vouches for it, or in the ordinary wait for
 // one after the monitor comes back. It always is when it's long unheard while the monitor listens,
-// unless it has a maintenance window.
+// except in a maintenance window or less than an interval after one.
 pub spec fn History.is_fair_to(
   self,
   store: Store,
@@ -103,22 +104,12 @@ pub spec fn History.is_fair_to(
     and every stretch: Span {
       if silences.is_long_absence(stretch, vouched, monitor_silent.list, cadence) {
         every minute in max(stretch.start, period.start)..min(stretch.end, period.end) {
-          @is_at(minute, :cut_off) or covers(store.maintenance, minute)
+          @is_at(minute, :cut_off) or any window in store.maintenance {
+            window.start <= minute < window.end + cadence.interval - 1
+          }
         }
       }
     }
-}
-
-// Whether a sender was overdue as a window ended, and `minute` is part of the wait for a heartbeat
-// that then came within an interval, as a working sender's does.
-spec fn is_wait_after_work(windows: [Span], vouched: [Span], interval: Int, minute: Int) -> Bool {
-  any window in windows {
-    any heard: Minute {
-      window.end <= minute < heard < window.end + interval
-        and covers(vouched, heard)
-        and every earlier in window.end - 1..heard { not covers(vouched, earlier) }
-    }
-  }
 }
 
 pub fn evidence_for(
@@ -131,7 +122,8 @@ pub fn evidence_for(
   claim result.monitor_silent == monitor_silent
   claim result.silences == silences.of_store(servers, monitor_silent, cadence)
   claim every minute: Int {
-    covers(result.maintenance.list, minute) == covers(store.maintenance, minute)
+    covers(result.maintenance.list, minute)
+      == windows.is_planned(store.maintenance, servers, result.silences, cadence.interval, minute)
   }
 
   claim result.open == store.hours.during(period, store.clocks)
@@ -146,25 +138,31 @@ pub fn evidence_for(
   }
 
   // The wait for the next heartbeat after planned work is no outage, and no server's fault.
-  claim every minute: Int {
-    if is_wait_after_work(store.maintenance, servers.all_vouched(), cadence.interval, minute) {
-      not result.is_cut_off_at(minute)
+  claim every window in store.maintenance {
+    every minute: Int {
+      if windows.is_wait_after(window, servers.all_vouched(), cadence.interval, minute) {
+        not result.is_cut_off_at(minute)
+      }
     }
   }
 
-  claim every minute: Int {
-    if result.is_on_one_server_at(minute) {
-      not (covers(result.silences.a.list, minute)
-        and is_wait_after_work(store.maintenance, servers.a.vouched.list, cadence.interval, minute))
-        and not (covers(result.silences.b.list, minute)
-        and is_wait_after_work(store.maintenance, servers.b.vouched.list, cadence.interval, minute))
+  claim every window in store.maintenance {
+    every minute: Int {
+      is_a_due = windows.is_wait_after(window, servers.a.vouched.list, cadence.interval, minute)
+      is_b_due = windows.is_wait_after(window, servers.b.vouched.list, cadence.interval, minute)
+      if result.is_on_one_server_at(minute) {
+        not (is_a_due and covers(result.silences.a.list, minute))
+          and not (is_b_due and covers(result.silences.b.list, minute))
+      }
     }
   }
 
+  found = silences.of_store(servers, monitor_silent, cadence)
+  maintenance = windows.planned_time(store.maintenance, servers, found, cadence.interval)
   Evidence {
     monitor_silent,
-    silences: silences.of_store(servers, monitor_silent, cadence),
-    maintenance: Spans.of(store.maintenance),
+    silences: found,
+    maintenance,
     open: store.hours.during(period, store.clocks),
   }
 }

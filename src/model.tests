@@ -106,11 +106,12 @@ pub data Store { states: List<State>, is_silent: List<Bool>, servers: List<Serve
 
 pub data Server { beats: List<Bool>, is_silent: List<Bool> }
 
+// Each of `windows` has its first minute and the one after its last.
 pub fn store(
   a: [Bool],
   b: [Bool],
   is_unknown: [Bool],
-  planned: [Bool],
+  windows: [(Int, Int)],
   cadence: Cadence,
   retired: [Bool] = [],
 ) -> Store {
@@ -119,6 +120,20 @@ pub fn store(
   unheard = flags(minute => is_unknown[minute] or cut_off[minute])
   a_silent = silent(a, unheard, cadence, is_server: true)
   b_silent = silent(b, unheard, cadence, is_server: true)
+  var planned = flags(_ => false)
+  for (start, end) in windows {
+    var until = min(end, log_minutes)
+    for (beats, is_silent) in [(reached[..], cut_off[..]), (a, a_silent[..]), (b, b_silent[..])] {
+      if is_silent.get(end - 1) == true
+          and beats[end..].find(true) is some(wait)
+          and wait < cadence.interval {
+        until = max(until, end + wait)
+      }
+    }
+
+    for minute in start..until { planned[minute] = true }
+  }
+
   states = List.filled_by(log_minutes, minute => {
     if is_unknown[minute] { return State.unknown }
     if not (cut_off[minute] or a_silent[minute] or b_silent[minute]) { return :healthy }

@@ -34,7 +34,9 @@ test "a report agrees with the model" (
   other =
     flags(m => (m + 1) % interval == 0 and is_heard[m] and not strikes(faults, [:other_store], m))
   own = flags(m => phase == 4 and not strikes(faults, [:monitor], m))
-  planned = flags(minute => strikes(faults, [:planned], minute))
+  windows = faults
+    .filter(fault => fault.victim == :planned)
+    .map(fault => (Int(fault.start), fault.start + fault.length / 4 + 1))
 
   var lines = List<Text>()
   for (sender, beats) in [("Ayr,a", a), ("Ayr,b", b), ("Rye,a", other), ("monitor,", own)] {
@@ -48,9 +50,7 @@ test "a report agrees with the model" (
   if is_backwards { lines.reverse() }
   var stores =
     chain.read_stores("store,region,hours\nAyr,N,Thu 00:20-01:10\nRye,N,24/7", Zone.new_utc())
-  for minute, is_planned in planned {
-    if is_planned { stores[0].maintenance.push(span(minute, minute + 1)) }
-  }
+  for (start, end) in windows { stores[0].maintenance.push(span(start, end)) }
 
   var log = heartbeats.Reader.new(stores, cadence)
   log.add_line("time,store,server")
@@ -66,7 +66,7 @@ test "a report agrees with the model" (
 
   own_seconds = List.filled_by(log_minutes, m => 60 * m + 59).filter(second => own[second / 60])
   unknown = model.unknown(flags(m => a[m] or b[m] or other[m] or own[m]), own_seconds, interval)
-  expected = model.store(a, b, unknown, planned, cadence).states
+  expected = model.store(a, b, unknown, windows, cadence).states
   store = found.stores[0]
   expect store.timeline.flat_map(segment => List.filled(segment.span.length(), segment.state))
     == expected[from..]

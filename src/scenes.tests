@@ -232,10 +232,10 @@ pub fn Scene.expected(self) -> Expected {
   unknown = model.unknown(heard, @monitor_seconds, @cadence.interval)
   var rows = List<Row>(), outages = List<model.Outage>(), faults = List<model.Fault>()
   for at, shop in Shop.all {
-    planned = flags(minute => @windows.any(window => window.reaches(shop) and window.has(minute)))
+    windows = @windows.filter(one => one.reaches(shop)).map(one => (one.start, one.end))
     lines = @servers_of(shop).map(senders => model.line(senders))
     retired = flags(minute => lines.any(line => line.retired[minute]))
-    store = model.store(lines[0].beats, lines[1].beats, unknown, planned, @cadence, retired)
+    store = model.store(lines[0].beats, lines[1].beats, unknown, windows, @cadence, retired)
     outages.append(store.outages(at, @from, @until))
     faults.append(store.faults(at, lines, @from, @until))
     rows.push(Row {

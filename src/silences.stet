@@ -46,6 +46,14 @@ pub spec fn Servers.all_vouched(self) -> [Span] {
   @a.vouched.list + @b.vouched.list + @a.retired.list + @b.retired.list
 }
 
+pub fn Servers.reached(self) -> Spans {
+  claim every minute: Int {
+    covers(result.list, minute) == covers(@all_vouched(), minute)
+  }
+
+  Spans.of(@a.vouched.list + @b.vouched.list + @a.retired.list + @b.retired.list)
+}
+
 // The silences of a store and of each of its servers. These may overlap: a store that's cut off
 // stays so through a silence of the monitor.
 pub data Silences { cut_off: Spans, a: Spans, b: Spans }
@@ -387,8 +395,7 @@ pub fn of_store(servers: Servers, monitor_silent: Spans, cadence: Cadence) -> Si
       and covers(result.b.list, minute) == is_silent(:server, b, unheard, cadence, minute)
   }
 
-  in_service = servers.a.vouched.list + servers.b.vouched.list
-  reached = Spans.of(in_service + servers.a.retired.list + servers.b.retired.list)
+  reached = servers.reached()
   cut_off = find(:store, reached, monitor_silent, cadence)
   store_unheard = cut_off.union(monitor_silent)
   spec unheard = cut_off.list + monitor_silent.list
