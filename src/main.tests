@@ -1238,3 +1238,20 @@ test "the wait for a heartbeat after a window isn't charged, unless it takes a w
     windows: "region:North,2027-01-04 09:15,2027-01-04 10:15",
   )
 }
+
+test "a second --maintenance is refused" with scenarios {
+  log = log_of(
+    [("Leeds,a", "x"), ("Leeds,b", "x"), ("York,a", "x"), ("York,b", "x")],
+    start: "2027-01-04T09:00",
+  )
+  with_tool(() => {
+    write_file("s.csv", "store,region,hours\nLeeds,North,24/7\nYork,North,24/7")
+    write_file("m.csv", "stores,from,until\nLeeds,2027-01-04 09:00,2027-01-04 10:00")
+    write_file("n.csv", "stores,from,until\nYork,2027-01-04 09:00,2027-01-04 10:00")
+    period = "--from 2027-01-04T09:00 --until 2027-01-04T09:01"
+    expect run_command(
+      "- --stores s.csv --maintenance m.csv {period} --maintenance n.csv",
+      input: log,
+    ) == refusal(2, "--maintenance was given twice")
+  })
+}
