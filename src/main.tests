@@ -1255,3 +1255,30 @@ test "a second --maintenance is refused" with scenarios {
     ) == refusal(2, "--maintenance was given twice")
   })
 }
+
+test "no file that's named is dropped for another, however the option is written" with scenarios {
+  (option, first, other) = each(
+    ("--stores", "stores.csv", "more.csv"),
+    ("--maintenance", "windows.csv", "more.csv"),
+    ("--svg", "out.svg", "more.svg"),
+  )
+  twice = "{option}{each(" ", "=")}{first} --faults {option}{each(" ", "=")}{each(first, other)}"
+  rest = "{usual} --maintenance windows.csv --svg out.svg".replace(" {option} {first}", "")
+  command = each("{twice} {rest}", "{rest} {twice}")
+  with_tool(() => {
+    write_file("more.csv", if option == "--stores" { stores_file } else { "stores,from,until" })
+    expect run_command(command) == refusal(2, "{option} was given twice")
+    expect read_file("out.svg") is none and read_file("more.svg") is none
+  })
+}
+
+test "any other option may be repeated, and a log may be named like an option" with scenarios {
+  with_tool(() => {
+    expected = run_command("{usual} --faults")
+    expect expected.exit_code == 0
+    expect run_command("--misses 1 --until 2027-02-01 --faults {usual} --misses 3 --faults")
+      == expected
+    write_file("--stores", read_file("log.csv") else panic("it was written"))
+    expect run_command("{usual.trim_prefix("log.csv ")} --faults -- --stores") == expected
+  })
+}
