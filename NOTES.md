@@ -70,4 +70,5 @@ Nobody could be asked, so each has the answer that the program gives today.
 - With `--faults`, the picture lists the 20 shared faults with the most stores, the earliest of equals, as "Shared 1" and so on. It grows wider to fit the names of servers that aren't back.
 - Where marks overlap on a strip, an outage covers all others. Next come one server, maintenance and unknown, so a short unknown time may show only on the monitor's row.
 - Closed hours aren't shaded when the period is longer than about 100 days.
+- `--stores`, `--maintenance` and `--svg` are refused a second time even with the same file. Any other option that's repeated has its last value.
 - `--svg` is refused if it names one of the inputs, even through a link or as the file that standard input is redirected from. A file that another program pipes in can't be recognized.

@@ -49,6 +49,19 @@ data Failure { trouble: Trouble, message: Text }
 
 fn bad_option(message: Str) -> Failure { Failure { trouble: :bad_option, message } }
 
+// std/cli keeps just the last value of a repeated option, which would drop a file. It can only
+// refuse repeats of every option, and the others may be overridden.
+fn refuse_repeated_files() {
+  var seen = Set<Text>()
+  for word in Env.args() {
+    if word == "--" { return }
+    (name, _) = word.cut('=')
+    if name is "--stores" | "--maintenance" | "--svg" and not seen.add(name) {
+      fail bad_option("{name} was given twice")
+    }
+  }
+}
+
 fn read_settings(options: Options) -> Settings {
   clocks =
     tzdata.load(options.zone) else fail bad_option("--zone: \"{options.zone}\" isn't a time zone")
@@ -166,6 +179,7 @@ fn run(options: Options) {
     }
   }
 
+  refuse_repeated_files()
   settings = read_settings(options)
   if options.svg is some(file) { refuse_to_replace_input(file, options) }
   stores = read_chain(options, settings.clocks)
