@@ -144,6 +144,24 @@ pub spec fn is_monitor_silent(heard: [Span], pulse: Pulse?, interval: Int, minut
   }
 }
 
+// Whether the monitor's heartbeats from `first` to `last` were all logged, on time and at most two
+// minutes apart, for longer than a brief return.
+spec fn Pulse.keeps_time(self, first: Int, last: Int, heard: [Span], interval: Int) -> Bool {
+  0 <= first <= last < @seconds.size
+    and @minute_at(last) + 1 - @minute_at(first) >= interval + 2
+    and every at in first..=last { covers(heard, @minute_at(at)) }
+    and every at in first + 1..=last { @is_on_time(at) and @seconds[at] - @seconds[at - 1] <= 120 }
+}
+
+spec fn is_keeping_time(heard: [Span], pulse: Pulse?, interval: Int, minute: Int) -> Bool {
+  pulse is some(own) and any first in 0..own.seconds.size {
+    any last in first..own.seconds.size {
+      own.keeps_time(first, last, heard, interval)
+        and own.minute_at(first) <= minute <= own.minute_at(last)
+    }
+  }
+}
+
 // Returns when the monitor wasn't listening, given the minutes in which it heard from anyone.
 pub fn of_monitor(heard: Spans, pulse: Pulse?, interval: Positive) -> Spans {
   // A whole interval without a heartbeat is a silence from its first minute to its last, unless
@@ -155,12 +173,18 @@ pub fn of_monitor(heard: Spans, pulse: Pulse?, interval: Positive) -> Spans {
     }
   }
 
+  // While it logs about once a minute and on time, it's never taken to be silent.
+  claim every minute: Int {
+    if is_keeping_time(heard.list, pulse, interval, minute) { not covers(result.list, minute) }
+  }
+
   // No other time is, apart from the monitor's brief returns.
   claim every minute: Int {
     covers(result.list, minute) == is_monitor_silent(heard.list, pulse, interval, minute)
   }
 
   gaps = quiet_gaps(heard, pulse, interval)
+  proof never_silent(heard.list, pulse, interval)
 
   // A brief return has a quiet minute on each side of it.
   prove every at in 1..gaps.size {
@@ -243,7 +267,7 @@ spec fn count_missed(excused: [Span], interval: Positive, gap: Span) -> Int {
 }
 
 // What's being judged: a whole store, or one of its servers.
-type Level = store | server
+pub type Level = store | server
 
 spec fn count_overdue(excused: [Span], gap: Span) -> Int {
   count_minutes(gap.start, gap.end, minute => not covers(excused, minute))
@@ -278,7 +302,7 @@ spec fn is_silenced_by(
 }
 
 // README.md's rule for a server or a store. One that was never heard is silent throughout.
-spec fn is_silent(
+pub spec fn is_silent(
   level: Level,
   vouched: [Span],
   excused: [Span],
@@ -382,6 +406,13 @@ pub fn of_store(servers: Servers, monitor_silent: Spans, cadence: Cadence) -> Si
     }
   }
 
+  // However often the store is cut off, a server that's long dead is silent.
+  claim every minute: Int {
+    unheard = result.cut_off.list + monitor_silent.list
+    (covers(result.a.list, minute) or not is_long_dead(a, unheard, cadence, minute))
+      and (covers(result.b.list, minute) or not is_long_dead(b, unheard, cadence, minute))
+  }
+
   // A store is cut off exactly when its servers and their retired names are silent as one.
   claim every minute in earliest..latest {
     covers(result.cut_off.list, minute)
@@ -428,6 +459,12 @@ fn find(level: Level, vouched: Spans, excused: Spans, cadence: Cadence) -> Spans
     }
   }
 
+  claim every minute: Int {
+    if level == :server and is_long_dead(vouched.list, excused.list, cadence, minute) {
+      covers(result.list, minute)
+    }
+  }
+
   if vouched.list.is_empty() { return Spans.of([spans.all_time]) }
 
   judged = clear_of(excused)
@@ -435,6 +472,7 @@ fn find(level: Level, vouched: Spans, excused: Spans, cadence: Cadence) -> Spans
   gaps = vouched.gaps()
   proof gaps_are_listed(vouched.list, gaps)
   proof long_absences_are_silent(level, vouched.list, gaps, excused.list, cadence)
+  proof long_dead_is_silent(vouched.list, gaps, excused.list, cadence)
   for at, gap in gaps {
     invariant every minute: Int {
       covers(silences, minute)
@@ -461,6 +499,7 @@ fn find(level: Level, vouched: Spans, excused: Spans, cadence: Cadence) -> Spans
 fn is_long_overdue(gap: Span, excused: Spans, cadence: Cadence) -> Bool {
   claim result == (count_overdue(excused.list, gap) >= (cadence.misses + 2) * cadence.interval)
 
+  proof overdue_is_the_rest(gap, excused.within(gap), excused.list)
   overdue = gap.length() - excused.within(gap).sum(part => part.length())
   overdue >= (cadence.misses + 2) * cadence.interval
 }

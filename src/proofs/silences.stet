@@ -9,6 +9,46 @@ proof fn gaps_are_listed(vouched: [Span], gaps: [Span]) {
   }
 }
 
+// Each minute from one heartbeat to a later one has a heartbeat, or lies between two that follow.
+proof fn lies_between_beats(own: Pulse, first: Int, last: Int, minute: Int) {
+  require 0 <= first <= last < own.seconds.size
+  require own.minute_at(first) < minute <= own.minute_at(last)
+  claim any at in first + 1..=last { own.minute_at(at - 1) < minute <= own.minute_at(at) }
+  decreases last - first
+
+  if minute <= own.minute_at(last - 1) { lies_between_beats(own, first, last - 1, minute) }
+}
+
+proof fn never_silent(heard: [Span], pulse: Pulse?, interval: Int) {
+  claim every minute: Int {
+    if is_keeping_time(heard, pulse, interval, minute) {
+      not is_monitor_silent(heard, pulse, interval, minute)
+    }
+  }
+
+  own = pulse else return
+  prove every first in 0..own.seconds.size {
+    every last in first..own.seconds.size {
+      if own.keeps_time(first, last, heard, interval) {
+        every minute in own.minute_at(first)..=own.minute_at(last) {
+          not is_monitor_silent(heard, pulse, interval, minute)
+        }
+      }
+    }
+  } by {
+    never_quiet(own, first, last, heard, interval)
+  }
+}
+
+proof fn never_quiet(own: Pulse, first: Int, last: Int, heard: [Span], interval: Int) {
+  require own.keeps_time(first, last, heard, interval)
+  claim every minute in own.minute_at(first)..=own.minute_at(last) {
+    not is_quiet(heard, own, interval, minute)
+  } by {
+    if minute > own.minute_at(first) { lies_between_beats(own, first, last, minute) }
+  }
+}
+
 spec fn missed_in_part(part: Span, gap: Span, interval: Positive) -> Int {
   (part.end - part.start + if part.start == gap.start { interval - 1 } else { 0 }) / interval
 }
@@ -128,6 +168,60 @@ proof fn long_absences_are_silent(
     gaps_are_listed(vouched, gaps)
     if gaps.first_where(gap => gap.start <= stretch.start and stretch.end <= gap.end) is some(gap) {
       missed_in_stretch(stretch, gap, excused, cadence)
+    }
+  }
+}
+
+proof fn overdue_is_the_rest(gap: Span, parts: [Span], excused: [Span]) {
+  require are_apart(parts)
+  require every minute: Int {
+    covers(parts, minute) == (covers(excused, minute) and gap.start <= minute < gap.end)
+  }
+
+  claim count_overdue(excused, gap)
+    == gap.end - gap.start - parts.sum(part => part.end - part.start)
+
+  spans.count_by_spans(parts, gap.start, gap.end, minute => covers(excused, minute))
+  prove every part in parts {
+    gap.start <= part.start
+      and part.end <= gap.end
+      and count_minutes(part.start, part.end, minute => covers(excused, minute))
+        == part.end - part.start
+  } by {
+    prove covers(parts, part.start) and covers(parts, part.end - 1)
+    prove every minute in part.start..part.end { covers(parts, minute) }
+  }
+
+  prove count_overdue(excused, gap)
+      + count_minutes(gap.start, gap.end, minute => covers(excused, minute))
+    == gap.end - gap.start
+}
+
+proof fn long_dead_is_silent(vouched: [Span], gaps: [Span], excused: [Span], cadence: Cadence) {
+  require are_apart(gaps)
+  require every minute in earliest..latest { covers(gaps, minute) != covers(vouched, minute) }
+  claim every minute: Int {
+    if is_long_dead(vouched, excused, cadence, minute) {
+      is_silent(:server, vouched, excused, cadence, minute)
+    }
+  }
+
+  gaps_are_listed(vouched, gaps)
+  prove every wait: Span {
+    every minute in wait.start..wait.end - cadence.interval - 1 {
+      if avoids(vouched, wait)
+          and count_minutes(wait.start, minute + 1, one => not covers(excused, one))
+            >= (cadence.misses + 2) * cadence.interval {
+        is_silent(:server, vouched, excused, cadence, minute)
+      }
+    }
+  } by {
+    spans.ends_are_outside(gaps)
+    if gaps.first_where(gap => gap.start <= wait.start and wait.end <= gap.end) is some(gap) {
+      spans.count_splits(gap.start, wait.start, gap.end, one => not covers(excused, one))
+      spans.count_splits(wait.start, minute + 1, gap.end, one => not covers(excused, one))
+      prove is_too_long(gap, :server, excused, cadence)
+      prove is_silenced_by(gap, :server, excused, cadence, minute)
     }
   }
 }
