@@ -188,13 +188,8 @@ proof fn overdue_is_the_rest(gap: Span, parts: [Span], excused: [Span]) {
       and count_minutes(part.start, part.end, minute => covers(excused, minute))
         == part.end - part.start
   } by {
-    prove covers(parts, part.start) and covers(parts, part.end - 1)
     prove every minute in part.start..part.end { covers(parts, minute) }
   }
-
-  prove count_overdue(excused, gap)
-      + count_minutes(gap.start, gap.end, minute => covers(excused, minute))
-    == gap.end - gap.start
 }
 
 proof fn long_dead_is_silent(vouched: [Span], gaps: [Span], excused: [Span], cadence: Cadence) {
@@ -216,12 +211,9 @@ proof fn long_dead_is_silent(vouched: [Span], gaps: [Span], excused: [Span], cad
       }
     }
   } by {
-    spans.ends_are_outside(gaps)
     if gaps.first_where(gap => gap.start <= wait.start and wait.end <= gap.end) is some(gap) {
-      spans.count_splits(gap.start, wait.start, gap.end, one => not covers(excused, one))
       spans.count_splits(wait.start, minute + 1, gap.end, one => not covers(excused, one))
       prove is_too_long(gap, :server, excused, cadence)
-      prove is_silenced_by(gap, :server, excused, cadence, minute)
     }
   }
 }
