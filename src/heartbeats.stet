@@ -1,7 +1,7 @@
 // Reads the heartbeat log a line at a time. Its rows may come in any order.
 //
 // A server's consecutive heartbeats are joined as they're read, so a log that's roughly in order
-// takes memory for its gaps and not for its length.
+// takes memory for its gaps and not for its length. The monitor's own are all kept.
 import csv
 import time
 import ./calendar

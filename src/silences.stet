@@ -173,14 +173,14 @@ pub fn of_monitor(heard: Spans, pulse: Pulse?, interval: Positive) -> Spans {
     }
   }
 
-  // While it logs about once a minute and on time, it's never taken to be silent.
-  claim every minute: Int {
-    if is_keeping_time(heard.list, pulse, interval, minute) { not covers(result.list, minute) }
-  }
-
   // No other time is, apart from the monitor's brief returns.
   claim every minute: Int {
     covers(result.list, minute) == is_monitor_silent(heard.list, pulse, interval, minute)
+  }
+
+  // While it logs about once a minute and on time, it's never taken to be silent.
+  claim every minute: Int {
+    if is_keeping_time(heard.list, pulse, interval, minute) { not covers(result.list, minute) }
   }
 
   gaps = quiet_gaps(heard, pulse, interval)
@@ -442,8 +442,8 @@ pub fn of_store(servers: Servers, monitor_silent: Spans, cadence: Cadence) -> Si
   }
 }
 
-// Returns the gaps in `vouched` in which too many heartbeats were missed. Those that were due in
-// `excused` time couldn't have been heard, so they don't count.
+// Returns the gaps in `vouched` in which too many heartbeats were missed, or a server was long
+// overdue. No heartbeat could have been heard in `excused` time, so that doesn't count.
 fn find(level: Level, vouched: Spans, excused: Spans, cadence: Cadence) -> Spans {
   claim every minute: Int {
     not (covers(vouched.list, minute) and covers(result.list, minute))

@@ -52,7 +52,7 @@ pub fn planned_time(
   }))
 }
 
-// Returns how long a window lasts for one sender's sake.
+// Returns when the window would end if this were the store's only sender.
 fn end_of_wait(window: Span, vouched: Spans, silent: Spans, interval: Positive) -> Minute {
   claim result >= window.end
   claim every minute: Int {
