@@ -1,10 +1,5 @@
 # Notes
 
-## Open questions about the spec
-Nobody could be asked, so each has the answer that the program gives today.
-
-- **With `--misses 1`, is a server excused if planned work restarts it and shifts its heartbeats?** Only if it's silent in the window's last minute. With `--interval 15`, one that's heard at 10:01, is restarted in a window that ends at 10:15, and is next heard at 10:28, is silent from 10:16. The rule for windows doesn't cover that, though rule 18 below would, and the log looks just like a failure after the window.
-
 ## Rules that must always hold
 1. Each store's minutes in all states add up exactly to the reporting period.
 2. Time when the monitor was silent is shown as unknown, and no store is blamed or credited for it.
@@ -23,7 +18,7 @@ Nobody could be asked, so each has the answer that the program gives today.
 15. If the `replaced` column is missing or empty, it changes no report or picture.
 16. A monitor that logs about once a minute, always on time, never hides an outage.
 17. However often its line drops, a store never reads healthy once a dead server has been overdue for (`--misses` + 2) × `--interval` minutes in all, while the store was neither cut off nor unknown.
-18. A store whose work ends inside its window is never charged for the wait until its next heartbeat.
+18. A store or a server that's overdue in a window's last minute, and is heard less than an interval after the window ends, is never charged for that wait.
 
 ## Other rules
 - Time before the log's first heartbeat and after its last is unknown.
