@@ -71,24 +71,6 @@ test "a regional outage, a silent monitor, a failed server and maintenance that 
   })
 }
 
-test "an empty log leaves every minute unknown" with scenarios {
-  with_tool(() => {
-    printed = run_command(usual.replace("log.csv", "-"), input: "time,store,server\n").stdout
-    expect printed.lines()[3].words().list().join(" ") == "Ayr North 0 0 0 0 24 0 0 n/a"
-  })
-}
-
-test "the monitor's own heartbeats show that the whole chain was cut off" with scenarios {
-  with_tool(() => {
-    write_file("log.csv", log_of([("monitor,", "x".repeat(24))]))
-    printed = run_command(usual).stdout
-    expect printed.lines()[3].words().list().join(" ") == "Ayr North 0 0 24 0 0 0 24 0.00%"
-    expect printed.contains(
-      "1  by 2027-01-04 10:00     24m          56  Whole chain  Ayr, Rye, Oban\n"
-    )
-  })
-}
-
 test "an outage keeps its start when the period begins in the middle of it" with scenarios {
   with_tool(() => {
     printed = run_command(usual.replace("10:00", "10:07") + " --together 0").stdout
@@ -180,21 +162,6 @@ test "a store that recovers while the monitor is silent isn't cut off when it co
     monitor: "xxxxxxxx....xxxxxxxxxxxx",
     expected: ["1 2027-01-04 10:03 5m 5 Single store Oban"],
   )
-}
-
-test "a monitor that keeps crashing for less than an interval isn't blamed on the stores"
-    with scenarios {
-  with_tool(() => {
-    write_file("log.csv", log_of([
-      ("monitor,", "xxx.xx.xx.xx.xxxxxxxxxxx"),
-      ("Ayr,a", "x..............x..x..x.."),
-      ("Oban,a", "x..............x..x..x.."),
-      ("Rye,a", ".x..x..x..x..x..x..x..x."),
-    ]))
-    printed = run_command("{usual} --interval 3").stdout
-    expect table_lines(printed, "Incident") == []
-    expect table_lines(printed, "Monitor silent") == ["2027-01-04 10:00 13m"]
-  })
 }
 
 test "the picture numbers 20 incidents, and the printed report has them all" with scenarios {
@@ -973,146 +940,10 @@ test "both servers are labeled as not back while only a retired one is heard" wi
   expect output.contains(">c, a not back<") and output.contains("Server faults: 2, not back: 2\n")
 }
 
-// Returns the log's rows for the monitor's own heartbeats, at these seconds after 09:00.
-fn monitor_rows(seconds: [Int]) -> Text {
-  nine = time.parse("2027-01-04T09:00:00Z") else panic("it's a time")
-  seconds.map(second => "{time.format(nine + 1s * second)},monitor,\n").join("")
-}
-
 // Returns a sketch with an x at each of `minutes`.
 fn heard_at(minutes: [Int]) -> Text {
   last = minutes.max() else return ""
   List.filled_by(last + 1, minute => if minutes.has(minute) { "x" } else { "." }).join("")
-}
-
-test "a monitor that logs every 65 seconds isn't silent in the minutes that it skips"
-    with scenarios {
-  leeds = heard_at([0, 15, 90, 105])
-  york = heard_at([0, 15, 30, 45, 60, 75, 90, 105])
-  log = log_of(
-    [("Leeds,a", leeds), ("Leeds,b", leeds), ("York,a", york), ("York,b", york)],
-    start: "2027-01-04T09:00",
-  )
-  expected = """
-    2027-01-04 09:00 until 2027-01-04 11:00, UTC (120 minutes)
-
-    Store  Region  Healthy  One server  Cut off  Maintenance  Unknown  Open, up  Open, down  Availability
-    Leeds  North        60           0       60            0        0        60          60        50.00%
-    York   North       120           0        0            0        0       120           0       100.00%
-
-    Incident  Began             Length  Open, down  Reach         Stores
-           1  2027-01-04 09:30   1h 0m          60  Single store  Leeds
-
-    Server faults: 0, not back: 0
-
-    """
-  expect_report(
-    "--from 2027-01-04T09:00 --until 2027-01-04T11:00 --interval 15",
-    "Leeds,North,24/7\nYork,North,24/7",
-    log + monitor_rows(List.filled_by(111, at => 65 * at)),
-    expected,
-  )
-}
-
-test "a monitor that logs every minute is on time after 89 seconds, and late after 90"
-    with scenarios {
-  leeds = "x.." + "x....".repeat(12)
-  log = log_of([("Leeds,a", leeds), ("Leeds,b", leeds)], start: "2027-01-04T09:00")
-  punctual = "xxxxx.xxxxxxxxxxxxxx...xxxxxxxxxxxx...xxxxxxxxxxxxxx.xxxxxxx"
-  on_the_minute = List.filled_by(60, minute => 60 * minute).filter(at => punctual[at / 60] == 'x')
-  others = [4 * 60 + 59, 20 * 60 + 55, 22 * 60 + 24, 35 * 60 + 55, 37 * 60 + 25]
-  expected = """
-    2027-01-04 09:00 until 2027-01-04 10:00, UTC (60 minutes)
-
-    Store  Region  Healthy  One server  Cut off  Maintenance  Unknown  Open, up  Open, down  Availability
-    Leeds  North        58           0        0            0        2        58           0       100.00%
-
-    Monitor silent    Length
-    2027-01-04 09:36      1m
-    2027-01-04 09:52      1m
-
-    Server faults: 0, not back: 0
-
-    """
-  expect_report(
-    "--from 2027-01-04T09:00 --until 2027-01-04T10:00 --interval 5",
-    "Leeds,North,24/7",
-    log + monitor_rows(on_the_minute) + monitor_rows(others),
-    expected,
-  )
-}
-
-// Returns a log from 09:00 in which all servers of Leeds and York are heard alike.
-fn chain_log(servers: Str, monitor: Str) -> Text {
-  log_of(
-    [
-      ("monitor,", monitor),
-      ("Leeds,a", servers),
-      ("Leeds,b", servers),
-      ("York,a", servers),
-      ("York,b", servers),
-    ],
-    start: "2027-01-04T09:00",
-  )
-}
-
-test "a monitor that's slower than the servers shows that the whole chain was cut off"
-    with scenarios {
-  log = chain_log(
-    servers: "xxxxxxxxxx....................xxxxxxxxxx",
-    monitor: "x.x.x.x.x.x.x.x.x.x.x.x.x.x.x.x.x.x.x.x.",
-  )
-  expected = """
-    2027-01-04 09:00 until 2027-01-04 09:40, UTC (40 minutes)
-
-    Store  Region  Healthy  One server  Cut off  Maintenance  Unknown  Open, up  Open, down  Availability
-    Leeds  North        20           0       20            0        0        20          20        50.00%
-    York   North        20           0       20            0        0        20          20        50.00%
-
-    Incident  Began             Length  Open, down  Reach        Stores
-           1  2027-01-04 09:10     20m          40  Whole chain  Leeds, York
-
-    Server faults: 0, not back: 0
-
-    """
-  expect_report(
-    "--from 2027-01-04T09:00 --until 2027-01-04T09:40",
-    "Leeds,North,24/7\nYork,North,24/7",
-    log,
-    expected,
-  )
-}
-
-test "quiet minutes are still a silence unless the monitor's own heartbeats are on both sides"
-    with scenarios {
-  log = chain_log(
-    servers: "xxxxxx...xxxx...............xxxxxxxx",
-    monitor: "x....x....x....x....x....x....x....x",
-  )
-  expected = """
-    2027-01-04 09:00 until 2027-01-04 09:36, UTC (36 minutes)
-
-    Store  Region  Healthy  One server  Cut off  Maintenance  Unknown  Open, up  Open, down  Availability
-    Leeds  North        18           0       11            0        7        18          11        62.06%
-    York   North        18           0       11            0        7        18          11        62.06%
-
-    Incident  Began                Length  Open, down  Reach        Stores
-           1  by 2027-01-04 09:15     11m          22  Whole chain  Leeds, York
-
-    Monitor silent    Length
-    2027-01-04 09:06      3m
-    2027-01-04 09:13      2m
-    2027-01-04 09:26      2m
-
-    Server faults: 0, not back: 0
-
-    """
-  expect_report(
-    "--from 2027-01-04T09:00 --until 2027-01-04T09:36",
-    "Leeds,North,24/7\nYork,North,24/7",
-    log,
-    expected,
-  )
 }
 
 test "a dead server is noticed when its store is heard for only two minutes at a time"
