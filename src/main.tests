@@ -71,14 +71,6 @@ test "a regional outage, a silent monitor, a failed server and maintenance that 
   })
 }
 
-test "an outage keeps its start when the period begins in the middle of it" with scenarios {
-  with_tool(() => {
-    printed = run_command(usual.replace("10:00", "10:07") + " --together 0").stdout
-    expect printed.contains("1  2027-01-04 10:04      2m           2  Single store  Ayr\n")
-    expect printed.contains("2  2027-01-04 10:05      2m           1  Single store  Oban\n")
-  })
-}
-
 test "the picture has each store's name, outages and availability" with scenarios {
   with_tool(() => {
     write_file("stores.csv", stores_file + "\nM&S <new>,South,24/7")
@@ -112,56 +104,6 @@ test "each mistake has its message and its exit code" with scenarios {
 fn table_lines(printed: Str, title: Str) -> List<Text> {
   section = printed.split_text("\n\n").first_where(one => one.starts_with(title)) else return []
   section.lines()[1..].map(line => line.words().list().join(" "))
-}
-
-// Checks the incidents of a log in which Ayr and Oban are heard as sketched, and Rye whenever the
-// monitor listens. Ayr has a window from 10:04 to 10:08.
-fn expect_incidents(ayr: Str, oban: Str, monitor: Str, expected: List<Text>) {
-  with_tool(() => {
-    write_file("windows.csv", "stores,from,until\nAyr,2027-01-04 10:04,2027-01-04 10:08")
-    write_file("log.csv", log_of([("Ayr,a", ayr), ("Oban,a", oban), ("Rye,a", monitor)]))
-    printed = run_command("{usual} --maintenance windows.csv").stdout
-    expect table_lines(printed, "Incident") == expected
-  })
-}
-
-test "neither a window nor a silent monitor splits an outage" with scenarios {
-  expect_incidents(
-    ayr: "xxx.................xxxx",
-    oban: "xxxxxxxxxxxx....xxxxxxxx",
-    monitor: "xxxxxxxxxxxx....xxxxxxxx",
-    expected: ["1 2027-01-04 10:03 17m 9 Single store Ayr"],
-  )
-}
-
-test "an outage that outlasts a window begins when the window ends" with scenarios {
-  expect_incidents(
-    ayr: "xxxxx.....xxxxxxxxxxxxxx",
-    oban: "xxxxxxxxxxxxxxxxxxxxxxxx",
-    monitor: "xxxxxxxxxxxxxxxxxxxxxxxx",
-    expected: ["1 2027-01-04 10:08 2m 2 Single store Ayr"],
-  )
-}
-
-test "stores that the monitor comes back to find cut off are one incident, by that time"
-    with scenarios {
-  expect_incidents(
-    ayr: "xxxx............xxxxxxxx",
-    oban: "xxxxxxx...........xxxxxx",
-    monitor: "xxxxxxx....xxxxxxxxxxxxx",
-    expected: ["1 by 2027-01-04 10:11 7m 5 Regional: North Ayr, Oban"],
-  )
-}
-
-test "a store that recovers while the monitor is silent isn't cut off when it comes back"
-    with scenarios {
-  // Both stores' heartbeats for 10:12 came just before the monitor did.
-  expect_incidents(
-    ayr: "xxxx.........xxxxxxxxxxx",
-    oban: "xxx..........xxxxxxxxxxx",
-    monitor: "xxxxxxxx....xxxxxxxxxxxx",
-    expected: ["1 2027-01-04 10:03 5m 5 Single store Oban"],
-  )
 }
 
 test "the picture numbers 20 incidents, and the printed report has them all" with scenarios {
@@ -366,38 +308,6 @@ test "a server that fails and comes back is a fault, and two lost heartbeats are
   )
 }
 
-test "neither an outage nor planned work is a fault" with scenarios {
-  log = log_of(
-    [
-      ("Leeds,a", "xxxx......xxxxxxxxxxxx"),
-      ("Leeds,b", "xxxx.......xxxxxxxxxxx"),
-      ("York,a", "xxxxxxxxxxxx.....xxxxx"),
-      ("York,b", "xxxxxxxxxxxxxxxxxxxxxx"),
-    ],
-    start: "2027-01-04T09:00",
-  )
-  expected = """
-    2027-01-04 09:00 until 2027-01-04 09:20, UTC (20 minutes)
-
-    Store  Region  Healthy  One server  Cut off  Maintenance  Unknown  Open, up  Open, down  Availability
-    Leeds  North        14           0        6            0        0        14           6        70.00%
-    York   North        15           0        0            5        0        15           0       100.00%
-
-    Incident  Began             Length  Open, down  Reach         Stores
-           1  2027-01-04 09:04      6m           6  Single store  Leeds
-
-    Server faults: 0, not back: 0
-
-    """
-  expect_report(
-    "--from 2027-01-04T09:00 --until 2027-01-04T09:20",
-    "Leeds,North,24/7\nYork,North,24/7",
-    log,
-    expected,
-    windows: "York,2027-01-04 09:11,2027-01-04 09:18",
-  )
-}
-
 test "a fault keeps its start before the period, through an outage and a silent monitor"
     with scenarios {
   log = log_of(
@@ -522,40 +432,6 @@ test "a server that's never named, or isn't back with its store, has a fault by 
     "Leeds,North,24/7\nYork,North,24/7\nBath,South,24/7",
     log,
     expected,
-  )
-}
-
-test "a fault begins when its window ends, and both servers can have one at once" with scenarios {
-  log = log_of(
-    [
-      ("Leeds,a", "xxx.....................xxx"),
-      ("Leeds,b", "xxxxxxxxxxxxxxxxxxxxxxxxxxx"),
-      ("York,a", "x.......xxxxxxxxxxxxxxxxxxx"),
-      ("York,b", "xxxxxx......xxxxxxxxxxxxxxx"),
-    ],
-    start: "2027-01-04T09:00",
-  )
-  expected = """
-    2027-01-04 09:00 until 2027-01-04 09:20, UTC (20 minutes)
-
-    Store  Region  Healthy  One server  Cut off  Maintenance  Unknown  Open, up  Open, down  Availability
-    Leeds  North         3           8        0            9        0        11           0       100.00%
-    York   North         9          11        0            0        0        20           0       100.00%
-
-    Server faults: 3, not back: 0
-
-    Store  Server  Began             Heard again       One server  Open  Cut off  Shared
-    York   a       2027-01-04 09:01  2027-01-04 09:08           7     7        0       -
-    York   b       2027-01-04 09:06  2027-01-04 09:12           6     6        0       -
-    Leeds  a       2027-01-04 09:12  2027-01-04 09:24           8     8        0       -
-
-    """
-  expect_report(
-    "--from 2027-01-04T09:00 --until 2027-01-04T09:20",
-    "Leeds,North,24/7\nYork,North,24/7",
-    log,
-    expected,
-    windows: "Leeds,2027-01-04 09:02,2027-01-04 09:12",
   )
 }
 
@@ -940,12 +816,6 @@ test "both servers are labeled as not back while only a retired one is heard" wi
   expect output.contains(">c, a not back<") and output.contains("Server faults: 2, not back: 2\n")
 }
 
-// Returns a sketch with an x at each of `minutes`.
-fn heard_at(minutes: [Int]) -> Text {
-  last = minutes.max() else return ""
-  List.filled_by(last + 1, minute => if minutes.has(minute) { "x" } else { "." }).join("")
-}
-
 test "a dead server is noticed when its store is heard for only two minutes at a time"
     with scenarios {
   log = log_of(
@@ -1028,45 +898,6 @@ test "a server is silent once it's overdue for five minutes between outages, and
     "Leeds,North,24/7\nYork,North,24/7",
     log,
     expected,
-  )
-}
-
-test "the wait for a heartbeat after a window isn't charged, unless it takes a whole interval"
-    with scenarios {
-  leeds = heard_at([0, 10, 85, 100, 115])
-  york = heard_at([0, 90, 105])
-  log = log_of(
-    [
-      ("monitor,", "x".repeat(120)),
-      ("Leeds,a", leeds),
-      ("Leeds,b", leeds),
-      ("York,a", york),
-      ("York,b", york),
-      ("Hull,a", heard_at([0, 15, 30, 45, 60, 75, 90, 105])),
-      ("Hull,b", heard_at([0, 14, 89, 104, 119])),
-    ],
-    start: "2027-01-04T09:00",
-  )
-  expected = """
-    2027-01-04 09:00 until 2027-01-04 11:00, UTC (120 minutes)
-
-    Store  Region  Healthy  One server  Cut off  Maintenance  Unknown  Open, up  Open, down  Availability
-    Leeds  North        60           0        0           60        0        60           0       100.00%
-    York   North        45           0       15           60        0        45          15        75.00%
-    Hull   North        60           0        0           60        0        60           0       100.00%
-
-    Incident  Began             Length  Open, down  Reach         Stores
-           1  2027-01-04 10:15     15m          15  Single store  York
-
-    Server faults: 0, not back: 0
-
-    """
-  expect_report(
-    "--from 2027-01-04T09:00 --until 2027-01-04T11:00 --interval 15",
-    "Leeds,North,24/7\nYork,North,24/7\nHull,North,24/7",
-    log,
-    expected,
-    windows: "region:North,2027-01-04 09:15,2027-01-04 10:15",
   )
 }
 

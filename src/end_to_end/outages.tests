@@ -1,0 +1,85 @@
+// When an outage begins and ends, and which outages are one incident.
+import server/scenarios
+import ./command { Files, log_of, period, stores_of, windows_of }
+
+with scenarios
+
+test "an outage keeps its start when the period begins in the middle of it" {
+  files = Files {
+    stores: stores_of([
+      "Ayr,North,Mon 09:00-10:00",
+      "Rye,South,24/7",
+      "Oban,North,Mon 09:00-09:08",
+    ]),
+    log: log_of([
+      ("Ayr,a", "xxxx.....xxx....xxxxxxxx"),
+      ("Ayr,b", "xxxx.....xxx....xxx....x"),
+      ("Oban,a", "xxxxx....xxx....xxxxxxxx"),
+      ("Oban,b", "xxxxx....xxx....xxxxxxxx"),
+      ("Rye,a", "xxxxxxxxxxxx....xx.....x"),
+      ("Rye,b", "xxxxxxxxxxxx....xx.....x"),
+    ]),
+  }
+
+  printed = files.run("{period("09:07", "09:24")} --together 0").stdout
+  expect printed.contains("1  2027-01-04 09:04      2m           2  Single store  Ayr\n")
+  expect printed.contains("2  2027-01-04 09:05      2m           1  Single store  Oban\n")
+}
+
+test "neither a window nor a silent monitor splits an outage" {
+  files = Files {
+    stores: stores_of([
+      "Ayr,North,Mon 09:00-10:00",
+      "Rye,South,24/7",
+      "Oban,North,Mon 09:00-09:08",
+    ]),
+    windows: windows_of(["Ayr,2027-01-04 09:04,2027-01-04 09:08"]),
+    log: log_of([
+      ("Ayr,a", "xxx.................xxxx"),
+      ("Oban,a", "xxxxxxxxxxxx....xxxxxxxx"),
+      ("Rye,a", "xxxxxxxxxxxx....xxxxxxxx"),
+    ]),
+  }
+
+  expect files.run(period("09:00", "09:24")).rows("Incident")
+    == ["1 2027-01-04 09:03 17m 9 Single store Ayr"]
+}
+
+test "stores that the monitor comes back to find cut off are one incident, by that time" {
+  files = Files {
+    stores: stores_of([
+      "Ayr,North,Mon 09:00-10:00",
+      "Rye,South,24/7",
+      "Oban,North,Mon 09:00-09:08",
+    ]),
+    windows: windows_of(["Ayr,2027-01-04 09:04,2027-01-04 09:08"]),
+    log: log_of([
+      ("Ayr,a", "xxxx............xxxxxxxx"),
+      ("Oban,a", "xxxxxxx...........xxxxxx"),
+      ("Rye,a", "xxxxxxx....xxxxxxxxxxxxx"),
+    ]),
+  }
+
+  expect files.run(period("09:00", "09:24")).rows("Incident")
+    == ["1 by 2027-01-04 09:11 7m 5 Regional: North Ayr, Oban"]
+}
+
+test "a store that recovers while the monitor is silent isn't cut off when it comes back" {
+  // Both stores' heartbeats for 10:12 came just before the monitor did.
+  files = Files {
+    stores: stores_of([
+      "Ayr,North,Mon 09:00-10:00",
+      "Rye,South,24/7",
+      "Oban,North,Mon 09:00-09:08",
+    ]),
+    windows: windows_of(["Ayr,2027-01-04 09:04,2027-01-04 09:08"]),
+    log: log_of([
+      ("Ayr,a", "xxxx.........xxxxxxxxxxx"),
+      ("Oban,a", "xxx..........xxxxxxxxxxx"),
+      ("Rye,a", "xxxxxxxx....xxxxxxxxxxxx"),
+    ]),
+  }
+
+  expect files.run(period("09:00", "09:24")).rows("Incident")
+    == ["1 2027-01-04 09:03 5m 5 Single store Oban"]
+}
