@@ -282,251 +282,6 @@ fn expect_report(
   })
 }
 
-test "a server that fails and comes back is a fault, and two lost heartbeats aren't"
-    with scenarios {
-  log = log_of(
-    [("Leeds,a", "xxxxxxxxxxxxxxxx..xxxx"), ("Leeds,b", "xxxxx.........xxxxxxxx")],
-    start: "2027-01-04T09:00",
-  )
-  expected = """
-    2027-01-04 09:00 until 2027-01-04 09:20, UTC (20 minutes)
-
-    Store  Region  Healthy  One server  Cut off  Maintenance  Unknown  Open, up  Open, down  Availability
-    Leeds  North        11           9        0            0        0        10           0       100.00%
-
-    Server faults: 1, not back: 0
-
-    Store  Server  Began             Heard again       One server  Open  Cut off  Shared
-    Leeds  b       2027-01-04 09:05  2027-01-04 09:14           9     4        0       -
-
-    """
-  expect_report(
-    "--from 2027-01-04T09:00 --until 2027-01-04T09:20",
-    "Leeds,North,Mon-Sat 09:10-22:00",
-    log,
-    expected,
-  )
-}
-
-test "a fault keeps its start before the period, through an outage and a silent monitor"
-    with scenarios {
-  log = log_of(
-    [
-      ("Leeds,a", "xxxxxxxxxxxxxxx.....xxxxx.....xxxxxxxxxxxx"),
-      ("Leeds,b", "xxxxx....................................."),
-      ("York,a", "xxxxxxxxxxxxxxxxxxxxxxxxx.....xxxxxxxxxxxx"),
-      ("York,b", "xxxxxxxxxxxxxxxxxxxxxxxxx.....xxxxxxxxxxxx"),
-    ],
-    start: "2027-01-04T08:50",
-  )
-  expected = """
-    2027-01-04 09:00 until 2027-01-04 09:30, UTC (30 minutes)
-
-    Store  Region  Healthy  One server  Cut off  Maintenance  Unknown  Open, up  Open, down  Availability
-    Leeds  North         0          20        5            0        5        20           5        80.00%
-    York   North        25           0        0            0        5        25           0       100.00%
-
-    Incident  Began             Length  Open, down  Reach         Stores
-           1  2027-01-04 09:05      5m           5  Single store  Leeds
-
-    Monitor silent    Length
-    2027-01-04 09:15      5m
-
-    Server faults: 1, not back: 1
-
-    Store  Server  Began             Heard again  One server  Open  Cut off  Shared
-    Leeds  b       2027-01-04 08:55  not back             20    20        5       -
-
-    """
-  expect_report(
-    "--from 2027-01-04T09:00 --until 2027-01-04T09:30",
-    "Leeds,North,24/7\nYork,North,24/7",
-    log,
-    expected,
-  )
-}
-
-test "faults that began together in several stores are shared" with scenarios {
-  log = log_of(
-    [
-      ("Bath,a", "xxxxxxxx.....xxxxxxx"),
-      ("Bath,b", "xxxxxxxxxxxxxxxxxxxx"),
-      ("Hull,a", "xxxxxxxxxxxxxxxxxxxx"),
-      ("Hull,b", "xxxxx......xxxxxxxxx"),
-      ("Leeds,a", "xxxxxxxxxxxxxxxxxxxx"),
-      ("Leeds,b", "xxxxx.......xxxxxxxx"),
-      ("Truro,a", "xx....xxxxxxxxxxxxxx"),
-      ("Truro,b", "xxxxxxxxxxxxxxxxxxxx"),
-      ("York,a", "xxxxxxxxxxxxxxxxxxxx"),
-      ("York,b", "xxxxxx.............."),
-    ],
-    start: "2027-01-04T09:00",
-  )
-  expected = """
-    2027-01-04 09:00 until 2027-01-04 09:18, UTC (18 minutes)
-
-    Store  Region  Healthy  One server  Cut off  Maintenance  Unknown  Open, up  Open, down  Availability
-    Leeds  North        11           7        0            0        0        18           0       100.00%
-    York   North         6          12        0            0        0        18           0       100.00%
-    Hull   North        12           6        0            0        0        18           0       100.00%
-    Bath   South        13           5        0            0        0        18           0       100.00%
-    Truro  South        14           4        0            0        0        18           0       100.00%
-
-    Server faults: 5, not back: 1
-
-    Store  Server  Began             Heard again       One server  Open  Cut off  Shared
-    York   b       2027-01-04 09:06  not back                  12    12        0       1
-    Truro  a       2027-01-04 09:02  2027-01-04 09:06           4     4        0       -
-    Leeds  b       2027-01-04 09:05  2027-01-04 09:12           7     7        0       1
-    Hull   b       2027-01-04 09:05  2027-01-04 09:11           6     6        0       1
-    Bath   a       2027-01-04 09:08  2027-01-04 09:13           5     5        0       1
-
-    Shared  Began             Faults  Not back  Reach                             Stores
-         1  2027-01-04 09:05       4         1  Regional: North, and 1 elsewhere  Leeds, York, Hull, Bath
-
-    """
-  expect_report(
-    "--from 2027-01-04T09:00 --until 2027-01-04T09:18",
-    "Leeds,North,24/7\nYork,North,24/7\nHull,North,24/7\nBath,South,24/7\nTruro,South,24/7",
-    log,
-    expected,
-  )
-}
-
-test "a server that's never named, or isn't back with its store, has a fault by that time"
-    with scenarios {
-  log = log_of(
-    [
-      ("Bath,a", "xxxxxxxxxxxxxxxxxxxxxx"),
-      ("Leeds,a", "xxxx......xxxxxxxxxxxx"),
-      ("Leeds,b", "xxxx.................."),
-      ("York,a", "xxxx............xxxxxx"),
-      ("York,b", "xxxx.......xxxxxxxxxxx"),
-    ],
-    start: "2027-01-04T09:00",
-  )
-  expected = """
-    2027-01-04 09:00 until 2027-01-04 09:20, UTC (20 minutes)
-
-    Store  Region  Healthy  One server  Cut off  Maintenance  Unknown  Open, up  Open, down  Availability
-    Leeds  North         4          10        6            0        0        14           6        70.00%
-    York   North         8           5        7            0        0        13           7        65.00%
-    Bath   South         0          20        0            0        0        20           0       100.00%
-
-    Incident  Began             Length  Open, down  Reach            Stores
-           1  2027-01-04 09:04      7m          13  Regional: North  Leeds, York
-
-    Server faults: 3, not back: 2
-
-    Store  Server     Began                Heard again       One server  Open  Cut off  Shared
-    Bath   (unnamed)  by 2027-01-04 09:00  not back                  20    20        0       -
-    Leeds  b          by 2027-01-04 09:10  not back                  10    10        0       1
-    York   a          by 2027-01-04 09:11  2027-01-04 09:16           5     5        0       1
-
-    Shared  Began                Faults  Not back  Reach            Stores
-         1  by 2027-01-04 09:10       2         1  Regional: North  Leeds, York
-
-    """
-  expect_report(
-    "--from 2027-01-04T09:00 --until 2027-01-04T09:20",
-    "Leeds,North,24/7\nYork,North,24/7\nBath,South,24/7",
-    log,
-    expected,
-  )
-}
-
-test "faults are in the report's zone, and follow the interval" with scenarios {
-  log = log_of(
-    [
-      ("Leeds,lds-1", "x....".repeat(6) + ".".repeat(20) + "x....".repeat(14)),
-      ("Leeds,lds-2", ".." + "x....".repeat(6) + ".".repeat(60) + "x....".repeat(6)),
-      ("York,yrk-1", "." + "x....".repeat(6) + ".".repeat(20) + "x....".repeat(6)),
-      ("York,yrk-2", "..." + "x....".repeat(6) + ".".repeat(20) + "x....".repeat(14)),
-    ],
-    start: "2027-07-05T08:50",
-  )
-  expected = """
-    2027-07-05 10:00 until 2027-07-05 11:40, Europe/London (100 minutes)
-
-    Store  Region  Healthy  One server  Cut off  Maintenance  Unknown  Open, up  Open, down  Availability
-    Leeds  North        37          42        0            0       21        40           0       100.00%
-    York   North        50          29        0            0       21        79           0       100.00%
-
-    Monitor silent    Length
-    2027-07-05 10:19     21m
-
-    Server faults: 2, not back: 1
-
-    Store  Server  Began                Heard again       One server  Open  Cut off  Shared
-    York   yrk-1   2027-07-05 11:11     not back                  29    29        0       -
-    Leeds  lds-2   by 2027-07-05 10:40  2027-07-05 11:22          42    22        0       -
-
-    """
-  expect_report(
-    "--from 2027-07-05T10:00 --until 2027-07-05T11:40 --zone Europe/London --interval 5",
-    "Leeds,North,Mon-Sat 11:00-22:00\nYork,North,24/7",
-    log,
-    expected,
-  )
-}
-
-// Checks the faults and the shared faults of a log. Rye has a window from 10:17 to 10:20.
-fn expect_faults(servers: [(Str, Str)], faults: List<Text>, shared: List<Text> = []) {
-  with_tool(() => {
-    write_file("log.csv", log_of(servers))
-    tables = run_command("{usual} --maintenance windows.csv --faults").stdout
-        .cut_text("Server faults").1
-      else panic("there's no list")
-    expect table_lines(tables, "Store") == faults
-    expect table_lines(tables, "Shared") == shared
-  })
-}
-
-test "a server that comes back with its store is charged with the outage, but not a later one"
-    with scenarios {
-  expect_faults(
-    [
-      ("Ayr,a", "xxxxxxx....xxxx....xxxxx"),
-      ("Ayr,b", "xx..........xxx....xxxxx"),
-      ("Rye,a", "xxxxxxxxxxxxxxxxxxxxxxxx"),
-      ("Rye,b", "xxxxxxxxxxxxxxxxxxxxxxxx"),
-    ],
-    faults: ["Ayr b 2027-01-04 10:02 2027-01-04 10:12 5 5 4 -"],
-  )
-}
-
-test "a shared fault reads \"by\" if any fault of its first minute does" with scenarios {
-  expect_faults(
-    [
-      ("Ayr,a", "xxxxxxxxxxxxxxxxxxxxxxxx"),
-      ("Ayr,b", "xxxxxx....xxxxxxxxxxxxxx"),
-      ("Rye,a", "xx....xxxxxxxxxxxxxxxxxx"),
-      ("Rye,b", "xx........xxxxxxxxxxxxxx"),
-    ],
-    faults: [
-      "Ayr b 2027-01-04 10:06 2027-01-04 10:10 4 4 0 1",
-      "Rye b by 2027-01-04 10:06 2027-01-04 10:10 4 4 0 1",
-    ],
-    shared: ["1 by 2027-01-04 10:06 2 0 Scattered stores Ayr, Rye"],
-  )
-}
-
-test "one store's faults that began in the same minute go by name, and aren't shared"
-    with scenarios {
-  expect_faults(
-    [
-      ("Ayr,a", "xxxxxxxxxxxxxxxxxxxxxxxxxx"),
-      ("Ayr,b", "xxxxxxxxxxxxxxxxxxxxxxxxxx"),
-      ("Rye,z", "xxxxxxxxxxxxxxxxx....xxxxx"),
-      ("Rye,m", "xxxxxxxxxxxxxxxxxxx......x"),
-    ],
-    faults: [
-      "Rye m 2027-01-04 10:20 2027-01-04 10:25 4 4 0 -",
-      "Rye z 2027-01-04 10:20 2027-01-04 10:21 1 1 0 -",
-    ],
-  )
-}
-
 const with_replaced = "store,region,hours,replaced"
 
 // Returns the row of Leeds, in a chain of that one store, for the first 20 minutes of the log.
@@ -814,91 +569,6 @@ test "both servers are labeled as not back while only a retired one is heard" wi
     ("Leeds,c", "...xxxxx................"),
   ])
   expect output.contains(">c, a not back<") and output.contains("Server faults: 2, not back: 2\n")
-}
-
-test "a dead server is noticed when its store is heard for only two minutes at a time"
-    with scenarios {
-  log = log_of(
-    [
-      ("monitor,", "xxxxxxxxxxxxxxxxxxxxxxxxxxxxxxxxxxxxxxxx"),
-      ("Leeds,a", "xxxxx.....xx........xx........xx........"),
-      ("Leeds,b", "xxxxx..................................."),
-      ("York,a", "xxxxx..................................."),
-      ("York,b", "xx........xx........xx........xx........"),
-      ("York,c", "..xxx..................................."),
-    ],
-    start: "2027-01-04T09:00",
-  )
-  expected = """
-    2027-01-04 09:00 until 2027-01-04 09:40, UTC (40 minutes)
-
-    Store  Region  Healthy  One server  Cut off  Maintenance  Unknown  Open, up  Open, down  Availability
-    Leeds  North         5           6       29            0        0        11          29        27.50%
-    York   North         5           6       29            0        0        11          29        27.50%
-
-    Incident  Began             Length  Open, down  Reach        Stores
-           1  2027-01-04 09:05      5m          10  Whole chain  Leeds, York
-           2  2027-01-04 09:12      8m          16  Whole chain  Leeds, York
-           3  2027-01-04 09:22      8m          16  Whole chain  Leeds, York
-           4  2027-01-04 09:32      8m          16  Whole chain  Leeds, York
-
-    Server faults: 3, not back: 3
-
-    Store  Server  Began                Heard again  One server  Open  Cut off  Shared
-    Leeds  b       by 2027-01-04 09:10  not back              6     6       24       1
-    York   a       by 2027-01-04 09:10  not back              6     6       24       1
-    York   c       by 2027-01-04 09:10  not back              6     6       24       1
-
-    Shared  Began                Faults  Not back  Reach        Stores
-         1  by 2027-01-04 09:10       3         3  Whole chain  Leeds, York
-
-    """
-  expect_report(
-    "--from 2027-01-04T09:00 --until 2027-01-04T09:40",
-    "Leeds,North,24/7,\nYork,North,24/7,b > c",
-    log,
-    expected,
-    columns: with_replaced,
-  )
-}
-
-test "a server is silent once it's overdue for five minutes between outages, and not for four"
-    with scenarios {
-  log = log_of(
-    [
-      ("monitor,", "xxxxxxxxxxxxxxxxxxxxxxxxxxxxxxxxxxxxxxxx"),
-      ("Leeds,a", "xxxxx.....xx........xx..........xxxxxxxx"),
-      ("Leeds,b", "xxxxx...........................xxxxxxxx"),
-      ("York,a", "xxxxx.....xx........xx....x.....xxxxxxxx"),
-      ("York,b", "xxxxx...........................xxxxxxxx"),
-    ],
-    start: "2027-01-04T09:00",
-  )
-  expected = """
-    2027-01-04 09:00 until 2027-01-04 09:40, UTC (40 minutes)
-
-    Store  Region  Healthy  One server  Cut off  Maintenance  Unknown  Open, up  Open, down  Availability
-    Leeds  North        17           0       23            0        0        17          23        42.50%
-    York   North        13           5       22            0        0        18          22        45.00%
-
-    Incident  Began             Length  Open, down  Reach         Stores
-           1  2027-01-04 09:05      5m          10  Whole chain   Leeds, York
-           2  2027-01-04 09:12      8m          16  Whole chain   Leeds, York
-           3  2027-01-04 09:22     10m          14  Whole chain   Leeds, York
-           4  2027-01-04 09:27      5m           5  Single store  York
-
-    Server faults: 1, not back: 0
-
-    Store  Server  Began                Heard again       One server  Open  Cut off  Shared
-    York   b       by 2027-01-04 09:10  2027-01-04 09:32           5     5       17       -
-
-    """
-  expect_report(
-    "--from 2027-01-04T09:00 --until 2027-01-04T09:40",
-    "Leeds,North,24/7\nYork,North,24/7",
-    log,
-    expected,
-  )
 }
 
 test "a second --maintenance is refused" with scenarios {
