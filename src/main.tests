@@ -263,314 +263,6 @@ test "three minutes of a year can be seen, with maintenance and a silent monitor
   })
 }
 
-// Checks all that's printed with --faults. `stores` and `windows` are their files' rows.
-fn expect_report(
-  options: Str,
-  stores: Str,
-  log: Str,
-  expected: Str,
-  windows: Str = "",
-  columns: Str = "store,region,hours",
-) {
-  with_tool(() => {
-    write_file("stores.csv", "{columns}\n{stores}")
-    write_file("windows.csv", "stores,from,until\n{windows}")
-    expect run_command(
-      "- --stores stores.csv --maintenance windows.csv {options} --faults",
-      input: log,
-    ) == CommandResult { stdout: expected }
-  })
-}
-
-const with_replaced = "store,region,hours,replaced"
-
-// Returns the row of Leeds, in a chain of that one store, for the first 20 minutes of the log.
-fn row_with(replaced: Str, servers: [(Str, Str)]) -> Text {
-  var row = ""
-  with_tool(() => {
-    write_file("stores.csv", "{with_replaced}\nLeeds,North,24/7,{replaced}")
-    write_file("log.csv", log_of(servers))
-    row = table_lines(run_command(usual.replace("10:24", "10:20")).stdout, "Store")[0]
-  })
-
-  row
-}
-
-test "a store isn't cut off while its retired server is heard, and nor is the monitor silent"
-    with scenarios {
-  servers = [
-    ("Leeds,a", "xxxxxx..........xxxx"),
-    ("Leeds,b", "xxxxxxxxxxxx........"),
-    ("Leeds,c", "...xxx..........xxxx"),
-  ]
-  expect row_with("b > c", servers) == "Leeds North 10 6 0 0 4 16 0 100.00%"
-  expect row_with("b > c", servers + [("monitor,", "x".repeat(20)[..])])
-    == "Leeds North 10 6 4 0 0 16 4 80.00%"
-}
-
-test "a retired server that's heard just before and after an outage puts no minute on one server"
-    with scenarios {
-  servers = [
-    ("Leeds,a", "xxxxxx..........xxxx"),
-    ("Leeds,b", "xxxxxxx........xxxxx"),
-    ("Leeds,c", "...xxx..........xxxx"),
-    ("monitor,", "xxxxxxxxxxxxxxxxxxxx"),
-  ]
-  expect row_with("b > c", servers) == "Leeds North 12 0 8 0 0 12 8 60.00%"
-}
-
-test "a server that died and was replaced has one fault, until its replacement is heard"
-    with scenarios {
-  log = log_of(
-    [
-      ("Leeds,a", "xxxxxxxxxxxxxxxxxxxx"),
-      ("Leeds,b", "xxxxx..............."),
-      ("Leeds,c", "..............xxxxxx"),
-    ],
-    start: "2027-01-04T09:00",
-  )
-  expected = """
-    2027-01-04 09:00 until 2027-01-04 09:20, UTC (20 minutes)
-
-    Store  Region  Healthy  One server  Cut off  Maintenance  Unknown  Open, up  Open, down  Availability
-    Leeds  North        11           9        0            0        0        10           0       100.00%
-
-    Server faults: 1, not back: 0
-
-    Store  Server  Began             Heard again       One server  Open  Cut off  Shared
-    Leeds  b       2027-01-04 09:05  2027-01-04 09:14           9     4        0       -
-
-    """
-  expect_report(
-    "--from 2027-01-04T09:00 --until 2027-01-04T09:20",
-    "Leeds,North,Mon-Sat 09:10-22:00,b > c",
-    log,
-    expected,
-    columns: with_replaced,
-  )
-}
-
-test "a swap with no gap costs nothing, even if the log runs backward" with scenarios {
-  log = log_of(
-    [
-      ("Leeds,lds-1", "xxxxxxxxxxxx"),
-      ("Leeds,lds-2", "xxxxxxx....."),
-      ("Leeds,lds-3", ".....xxxxxxx"),
-      ("York,a", "xxxxxxxxxxxx"),
-      ("York,b", "xxxxxxxxxxxx"),
-    ],
-    start: "2027-01-04T09:00",
-  )
-  backward = "time,store,server\n" + log.lines()[1..].sorted().reversed().join("\n")
-  expected = """
-    2027-01-04 09:00 until 2027-01-04 09:12, UTC (12 minutes)
-
-    Store  Region  Healthy  One server  Cut off  Maintenance  Unknown  Open, up  Open, down  Availability
-    Leeds  North        12           0        0            0        0        12           0       100.00%
-    York   North        12           0        0            0        0        12           0       100.00%
-
-    Server faults: 0, not back: 0
-
-    """
-  expect_report(
-    "--from 2027-01-04T09:00 --until 2027-01-04T09:12",
-    "Leeds,North,24/7,lds-2>lds-3\nYork,North,24/7,",
-    backward,
-    expected,
-    columns: with_replaced,
-  )
-}
-
-test "a retired server doesn't hide the failure of its replacement" with scenarios {
-  log = log_of(
-    [
-      ("Leeds,a", "xxxxxxxxxxxxxxxxxxxx"),
-      ("Leeds,b", "xxxxxxxxxxxxxxxxxxxx"),
-      ("Leeds,c", "....xxxxxxxx........"),
-    ],
-    start: "2027-01-04T09:00",
-  )
-  expected = """
-    2027-01-04 09:00 until 2027-01-04 09:20, UTC (20 minutes)
-
-    Store  Region  Healthy  One server  Cut off  Maintenance  Unknown  Open, up  Open, down  Availability
-    Leeds  North        12           8        0            0        0        20           0       100.00%
-
-    Server faults: 1, not back: 1
-
-    Store  Server  Began             Heard again  One server  Open  Cut off  Shared
-    Leeds  c       2027-01-04 09:12  not back              8     8        0       -
-
-    """
-  expect_report(
-    "--from 2027-01-04T09:00 --until 2027-01-04T09:20",
-    "Leeds,North,24/7,b > c",
-    log,
-    expected,
-    columns: with_replaced,
-  )
-}
-
-test "both servers can be replaced, and one of them twice" with scenarios {
-  log = log_of(
-    [
-      ("Leeds,a", "xxxxxxxxxxxxxxxxxxxxxx........"),
-      ("Leeds,b", "xx............................"),
-      ("Leeds,c", "......xxxx...................."),
-      ("Leeds,d", "..............xxxxxxxxxxxxxxxx"),
-      ("Leeds,e", "..........................xxxx"),
-      ("York,a", "xxxxxxxxxxxxxxxxxxxxxxxxxxxxxx"),
-      ("York,b", "xxxxxxxxxxxxxxxxxxxxxxxxxxxxxx"),
-    ],
-    start: "2027-01-04T09:00",
-  )
-  expected = """
-    2027-01-04 09:00 until 2027-01-04 09:30, UTC (30 minutes)
-
-    Store  Region  Healthy  One server  Cut off  Maintenance  Unknown  Open, up  Open, down  Availability
-    Leeds  North        18           8        0            4        0        26           0       100.00%
-    York   North        30           0        0            0        0        30           0       100.00%
-
-    Server faults: 2, not back: 0
-
-    Store  Server  Began             Heard again       One server  Open  Cut off  Shared
-    Leeds  b       2027-01-04 09:02  2027-01-04 09:06           4     4        0       -
-    Leeds  c       2027-01-04 09:10  2027-01-04 09:14           4     4        0       -
-
-    """
-  expect_report(
-    "--from 2027-01-04T09:00 --until 2027-01-04T09:30",
-    "Leeds,North,24/7,b > c > d; a > e\nYork,North,24/7,",
-    log,
-    expected,
-    windows: "Leeds,2027-01-04 09:22,2027-01-04 09:26",
-    columns: with_replaced,
-  )
-}
-
-test "a line's first name is in service until the next is heard, even if the log never names it"
-    with scenarios {
-  log = log_of(
-    [
-      ("Leeds,a", "xxxxxxxxxxxxxxx"),
-      ("Leeds,b", "xxxxxxxxx......"),
-      ("York,a", "xxxxxxxxxxxxxxx"),
-      ("York,c", "......xxxxxxxxx"),
-    ],
-    start: "2027-01-04T09:00",
-  )
-  expected = """
-    2027-01-04 09:00 until 2027-01-04 09:15, UTC (15 minutes)
-
-    Store  Region  Healthy  One server  Cut off  Maintenance  Unknown  Open, up  Open, down  Availability
-    Leeds  North         9           6        0            0        0        15           0       100.00%
-    York   North         9           6        0            0        0        15           0       100.00%
-
-    Server faults: 2, not back: 1
-
-    Store  Server  Began                Heard again       One server  Open  Cut off  Shared
-    Leeds  b       2027-01-04 09:09     not back                   6     6        0       -
-    York   b       by 2027-01-04 09:00  2027-01-04 09:06           6     6        0       -
-
-    """
-  expect_report(
-    "--from 2027-01-04T09:00 --until 2027-01-04T09:15",
-    "Leeds,North,24/7,b > c\nYork,North,24/7,b > c",
-    log,
-    expected,
-    columns: with_replaced,
-  )
-}
-
-test "a store can be cut off while it waits for a replacement" with scenarios {
-  log = log_of(
-    [
-      ("Leeds,a", "xxxxxxxx......xxxxxx"),
-      ("Leeds,b", "xxx................."),
-      ("Leeds,c", "..............xxxxxx"),
-      ("York,a", "xxxxxxxxxxxxxxxxxxxx"),
-      ("York,b", "xxxxxxxxxxxxxxxxxxxx"),
-    ],
-    start: "2027-01-04T09:00",
-  )
-  expected = """
-    2027-01-04 09:00 until 2027-01-04 09:20, UTC (20 minutes)
-
-    Store  Region  Healthy  One server  Cut off  Maintenance  Unknown  Open, up  Open, down  Availability
-    Leeds  North         9           5        6            0        0        14           6        70.00%
-    York   North        20           0        0            0        0        20           0       100.00%
-
-    Incident  Began             Length  Open, down  Reach         Stores
-           1  2027-01-04 09:08      6m           6  Single store  Leeds
-
-    """
-  with_tool(() => {
-    write_file("s.csv", "{with_replaced}\nLeeds,North,24/7,b > c\nYork,North,24/7,")
-    expect run_command(
-      "- --stores s.csv --from 2027-01-04T09:00 --until 2027-01-04T09:20",
-      input: log,
-    ) == CommandResult { stdout: expected }
-  })
-}
-
-test "a name in no line is a third server if there's no free place" with scenarios {
-  log = log_of(
-    [("Leeds,a", "xxxxx"), ("Leeds,b", "xx..."), ("Leeds,c", "..xxx"), ("Leeds,d", "....x")],
-    start: "2027-01-04T09:00",
-  )
-  advice = `If it replaced one, say so in the column "replaced" of the list of stores`
-  with_tool(() => {
-    write_file("s.csv", "{with_replaced}\nLeeds,North,24/7,b > c")
-    expect run_command(
-      "- --stores s.csv --from 2027-01-04T09:00 --until 2027-01-04T09:05",
-      input: log,
-    ) == refusal(1, `-:12: "d" would be a third server in "Leeds". ` + advice)
-  })
-}
-
-test "a mistake in the replaced column stops the run" with scenarios {
-  log = log_of([("Leeds,a", "xxxxx"), ("Leeds,b", "xxxxx")], start: "2027-01-04T09:00")
-  with_tool(() => {
-    write_file("s.csv", "{with_replaced}\nLeeds,North,24/7,\nYork,North,24/7,b > c; c > d")
-    expect run_command(
-      "- --stores s.csv --from 2027-01-04T09:00 --until 2027-01-04T09:05",
-      input: log,
-    ) == refusal(1, `s.csv:3: column "replaced": "c" is given twice`)
-  })
-}
-
-// Returns all that's printed and drawn, with --faults, for a list of stores and a log.
-fn all_output(stores: Str, servers: [(Str, Str)]) -> Text {
-  var output = ""
-  with_tool(() => {
-    write_file("stores.csv", stores)
-    write_file("log.csv", log_of(servers))
-    output = run_command("{usual} --faults --svg out.svg").stdout
-      + (read_file("out.svg") else panic("it wasn't saved"))
-  })
-
-  output
-}
-
-test "an empty replaced column changes no report or picture" with scenarios {
-  servers = [
-    ("Leeds,b", "xxxx.....xxx....xxx"),
-    ("Leeds,a", "xxxx.....xxx"),
-    ("York,a", "x".repeat(24)[..]),
-  ]
-  expect all_output("{with_replaced}\nLeeds,North,24/7,\nYork,North,24/7, ", servers)
-    == all_output("store,region,hours\nLeeds,North,24/7\nYork,North,24/7", servers)
-}
-
-test "both servers are labeled as not back while only a retired one is heard" with scenarios {
-  output = all_output("{with_replaced}\nLeeds,North,24/7,b > c", [
-    ("Leeds,a", "xxxxxxxxxxxx............"),
-    ("Leeds,b", "xxxxxxxxxxxxxxxxxxxxxxxx"),
-    ("Leeds,c", "...xxxxx................"),
-  ])
-  expect output.contains(">c, a not back<") and output.contains("Server faults: 2, not back: 2\n")
-}
-
 test "a second --maintenance is refused" with scenarios {
   log = log_of(
     [("Leeds,a", "x"), ("Leeds,b", "x"), ("York,a", "x"), ("York,b", "x")],

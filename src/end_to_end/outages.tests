@@ -65,7 +65,7 @@ test "stores that the monitor comes back to find cut off are one incident, by th
 }
 
 test "a store that recovers while the monitor is silent isn't cut off when it comes back" {
-  // Both stores' heartbeats for 10:12 came just before the monitor did.
+  // Both stores' heartbeats for 09:12 came just before the monitor did.
   files = Files {
     stores: stores_of([
       "Ayr,North,Mon 09:00-10:00",
