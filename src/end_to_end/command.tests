@@ -70,7 +70,7 @@ pub fn Answer.rows(self, heading: Str) -> List<Text> {
   expect @exit_code == 0
   for section in @stdout.split_text("\n\n") {
     lines = section.lines().map(line => line.words().list().join(" "))
-    if lines[0].starts_with(heading) { return lines[1..] }
+    if lines.first() is some(header) and header.starts_with(heading) { return lines[1..] }
   }
 
   []
