@@ -1,4 +1,4 @@
-// Tests one store of a report, on faults that shrink to a small example.
+// Tests one store of a report, on mishaps that shrink to a small example.
 import random
 import time
 import ./model { flags, log_minutes }
@@ -8,17 +8,43 @@ import ./repairs { Repairs }
 import ./sketches { span }
 import ./timeline { State }
 
+// `lines` is the log, without its header.
+fn report_on(stores: [Store], lines: [Text], cadence: Cadence, period: Span) -> (Heard, Report) {
+  var log = heartbeats.Reader.new(stores, cadence)
+  log.add_line("time,store,server")
+  for line in lines { log.add_line(line) }
+  heard = log.finish()
+  (
+    heard,
+    Report.of(stores, heard, Settings { period, clocks: Zone.new_utc(), cadence, together: 3 }),
+  )
+}
+
+fn read_stores(rows: Str, columns: Str = "store,region,hours") -> List<Store> {
+  chain.read_stores("{columns}\n{rows}", Zone.new_utc())
+}
+
+// Returns the log's lines for a sender that's heard at each of `seconds`.
+fn lines_of(sender: Str, seconds: [Int]) -> List<Text> {
+  seconds.map(second => "{time.format(Moment.from_seconds(second))},{sender}")
+}
+
+// Returns the state of the first store in each minute of the period.
+fn states_in(found: Report) -> List<State> {
+  found.stores[0].timeline.flat_map(segment => List.filled(segment.span.length(), segment.state))
+}
+
 type LogMinute = Int where 0 <= it < log_minutes
 type Small = Int where 1 <= it <= 4
 type Victim = monitor | both_stores | store | server_a | server_b | other_store | planned
-data Fault { victim: Victim, start: LogMinute, length: LogMinute }
+data Mishap { victim: Victim, start: LogMinute, length: LogMinute }
 
-fn strikes(faults: [Fault], victims: [Victim], minute: Int) -> Bool {
-  faults.any(fault => victims.has(fault.victim) and 0 <= minute - fault.start <= fault.length / 4)
+fn strikes(mishaps: [Mishap], victims: [Victim], minute: Int) -> Bool {
+  mishaps.any(one => victims.has(one.victim) and 0 <= minute - one.start <= one.length / 4)
 }
 
 test "a report agrees with the model" (
-  faults: [Fault],
+  mishaps: [Mishap],
   interval: Small,
   misses: Small,
   phase: Small,
@@ -26,17 +52,19 @@ test "a report agrees with the model" (
   is_backwards: Bool,
 ) {
   cadence = Cadence { interval, misses }
-  is_heard = flags(minute => not strikes(faults, [:monitor, :both_stores], minute))
-  a = flags(m => m % interval == 0 and is_heard[m] and not strikes(faults, [:store, :server_a], m))
+  is_heard = flags(minute => not strikes(mishaps, [:monitor, :both_stores], minute))
+  a = flags(m => m % interval == 0 and is_heard[m] and not strikes(mishaps, [:store, :server_a], m))
   b = flags(
-    m => (m + phase) % interval == 0 and is_heard[m] and not strikes(faults, [:store, :server_b], m)
+    m => (m + phase) % interval == 0
+      and is_heard[m]
+      and not strikes(mishaps, [:store, :server_b], m)
   )
   other =
-    flags(m => (m + 1) % interval == 0 and is_heard[m] and not strikes(faults, [:other_store], m))
-  own = flags(m => phase == 4 and not strikes(faults, [:monitor], m))
-  windows = faults
-    .filter(fault => fault.victim == :planned)
-    .map(fault => (Int(fault.start), fault.start + fault.length / 4 + 1))
+    flags(m => (m + 1) % interval == 0 and is_heard[m] and not strikes(mishaps, [:other_store], m))
+  own = flags(m => phase == 4 and not strikes(mishaps, [:monitor], m))
+  windows = mishaps
+    .filter(one => one.victim == :planned)
+    .map(one => (Int(one.start), one.start + one.length / 4 + 1))
 
   var lines = List<Text>()
   for (sender, beats) in [("Ayr,a", a), ("Ayr,b", b), ("Rye,a", other), ("monitor,", own)] {
@@ -48,28 +76,15 @@ test "a report agrees with the model" (
   }
 
   if is_backwards { lines.reverse() }
-  var stores =
-    chain.read_stores("store,region,hours\nAyr,N,Thu 00:20-01:10\nRye,N,24/7", Zone.new_utc())
+  var stores = read_stores("Ayr,N,Thu 00:20-01:10\nRye,N,24/7")
   for (start, end) in windows { stores[0].maintenance.push(span(start, end)) }
-
-  var log = heartbeats.Reader.new(stores, cadence)
-  log.add_line("time,store,server")
-  for line in lines { log.add_line(line) }
-  settings = Settings {
-    period: span(from, log_minutes),
-    clocks: Zone.new_utc(),
-    cadence,
-    together: 3,
-  }
-
-  found = Report.of(stores, log.finish(), settings)
+  (_, found) = report_on(stores, lines, cadence, span(from, log_minutes))
 
   own_seconds = List.filled_by(log_minutes, m => 60 * m + 59).filter(second => own[second / 60])
   unknown = model.unknown(flags(m => a[m] or b[m] or other[m] or own[m]), own_seconds, interval)
   expected = model.store(a, b, unknown, windows, cadence).states
   store = found.stores[0]
-  expect store.timeline.flat_map(segment => List.filled(segment.span.length(), segment.state))
-    == expected[from..]
+  expect states_in(found) == expected[from..]
 
   open = expected[max(from, 20)..max(from, 70)]
   expect store.uptime().up == open.count(state => state is :healthy | :one_server)
@@ -100,22 +115,18 @@ test "a crash that the monitor's own heartbeats show is unknown time, and blamed
     crashes.any(((start, extra)) => 0 <= minute - log_minutes - start < own_interval + extra - 1)
   })
 
-  cadence = Cadence { interval, misses: 1 }
-  stores = chain.read_stores("store,region,hours\nAyr,N,24/7", Zone.new_utc())
-  var log = heartbeats.Reader.new(stores, cadence)
-  log.add_line("time,store,server")
+  var lines = List<Text>()
   for minute, is_lost in is_down {
     if is_lost { continue }
     at = time.format(calendar.moment_of(minute))
-    if minute % own_interval == 0 { log.add_line("{at},monitor,") }
-    if (minute + phases.0) % interval == 0 { log.add_line("{at},Ayr,a") }
-    if (minute + phases.1) % interval == 0 { log.add_line("{at},Ayr,b") }
+    if minute % own_interval == 0 { lines.push("{at},monitor,") }
+    if (minute + phases.0) % interval == 0 { lines.push("{at},Ayr,a") }
+    if (minute + phases.1) % interval == 0 { lines.push("{at},Ayr,b") }
   }
 
-  period = span(0, is_down.size)
-  settings = Settings { period, clocks: Zone.new_utc(), cadence, together: 3 }
-  timeline = Report.of(stores, log.finish(), settings).stores[0].timeline
-  for minute, state in timeline.flat_map(one => List.filled(one.span.length(), one.state)) {
+  cadence = Cadence { interval, misses: 1 }
+  (_, found) = report_on(read_stores("Ayr,N,24/7"), lines, cadence, span(0, is_down.size))
+  for minute, state in states_in(found) {
     expect state is :healthy | :unknown
     if is_down[minute] { expect state == :unknown }
     if minute < log_minutes - own_interval { expect state == :healthy }
@@ -139,31 +150,10 @@ test "a swap with no gap costs the store nothing" (
   }
 
   if is_backwards { lines.reverse() }
-  cadence = Cadence { interval, misses }
-  stores = chain.read_stores("store,region,hours,replaced\nAyr,N,24/7,b > c", Zone.new_utc())
-  var log = heartbeats.Reader.new(stores, cadence)
-  log.add_line("time,store,server")
-  for line in lines { log.add_line(line) }
-  heard = log.finish()
-  settings = Settings { period: span(0, log_minutes), clocks: Zone.new_utc(), cadence, together: 3 }
-  found = Report.of(stores, heard, settings)
+  stores = read_stores("Ayr,N,24/7,b > c", "store,region,hours,replaced")
+  (heard, found) = report_on(stores, lines, Cadence { interval, misses }, span(0, log_minutes))
   expect found.stores[0].minutes(:healthy) == log_minutes
   expect Repairs.of(stores, heard, found).faults == []
-}
-
-// Returns the log's lines for a sender that's heard at each of `seconds`.
-fn lines_of(sender: Str, seconds: [Int]) -> List<Text> {
-  seconds.map(second => "{time.format(Moment.from_seconds(second))},{sender}")
-}
-
-// Returns the state of the first store in each of the log's first `minutes`.
-fn states_of(stores: [Store], lines: [Text], cadence: Cadence, minutes: Int) -> List<State> {
-  var log = heartbeats.Reader.new(stores, cadence)
-  log.add_line("time,store,server")
-  for line in lines { log.add_line(line) }
-  settings = Settings { period: span(0, minutes), clocks: Zone.new_utc(), cadence, together: 3 }
-  timeline = Report.of(stores, log.finish(), settings).stores[0].timeline
-  timeline.flat_map(segment => List.filled(segment.span.length(), segment.state))
 }
 
 // Returns a monitor's heartbeats until past `minutes`. Each gap is at least `shortest` seconds and
@@ -205,8 +195,9 @@ test "a monitor that logs about once a minute, always on time, never hides an ou
   lines = lines_of("monitor,", on_time_heartbeats(seed, shortest_gap, minutes))
     + store_lines("Ayr", interval, minutes, down)
     + store_lines("Rye", interval, minutes, if is_whole_chain { down } else { none })
-  stores = chain.read_stores("store,region,hours\nAyr,N,24/7\nRye,N,24/7", Zone.new_utc())
-  for minute, state in states_of(stores, lines, Cadence { interval, misses }, minutes) {
+  stores = read_stores("Ayr,N,24/7\nRye,N,24/7")
+  (_, found) = report_on(stores, lines, Cadence { interval, misses }, span(0, minutes))
+  for minute, state in states_in(found) {
     expect state == if down.start <= minute < down.end { :cut_off } else { :healthy }
   }
 }
@@ -224,8 +215,9 @@ test "however slow an on-time monitor is, the whole chain is cut off between its
   minutes = down.end + 20
   own = on_time_heartbeats(seed, shortest_gap, minutes)
   lines = lines_of("monitor,", own) + store_lines("Ayr", interval, minutes, down)
-  stores = chain.read_stores("store,region,hours\nAyr,N,24/7", Zone.new_utc())
-  states = states_of(stores, lines, Cadence { interval, misses }, minutes)
+  stores = read_stores("Ayr,N,24/7")
+  (_, found) = report_on(stores, lines, Cadence { interval, misses }, span(0, minutes))
+  states = states_in(found)
   during = own.map(second => second / 60).filter(minute => down.start <= minute < down.end)
   for minute in during[0]..=during[during.size - 1] { expect states[minute] == :cut_off }
 }
@@ -254,8 +246,9 @@ test "work that ends inside its window is never charged" (
     lines.append(lines_of("Ayr,{server}", due.filter(second => not (stops <= second < resumes))))
   }
 
-  var stores = chain.read_stores("store,region,hours\nAyr,N,24/7", Zone.new_utc())
+  var stores = read_stores("Ayr,N,24/7")
   stores[0].maintenance.push(window)
-  states = states_of(stores, lines, Cadence { interval, misses }, minutes)
+  (_, found) = report_on(stores, lines, Cadence { interval, misses }, span(0, minutes))
+  states = states_in(found)
   expect states[window.start..window.end + interval].all(state => state is :healthy | :maintenance)
 }
