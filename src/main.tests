@@ -103,3 +103,57 @@ test "any other option may be repeated, and a log may be named like an option" {
     expect run_command("{usual.trim_prefix("log.csv ")} --faults -- --stores") == expected
   })
 }
+
+test "columns may be in any order, cells may be quoted, and times may have any offset" {
+  files = Files {
+    stores: """
+      hours,store,format,region
+      24/7,"Leeds, High St",,North
+      """,
+    log: """
+      server,load,store,time
+      a,0.0,"Leeds, High St",2027-01-04T09:00:10Z
+      b,0.1,"Leeds, High St",2027-01-04T10:00:10+01:00
+      a,0.2,"Leeds, High St",2027-01-04T09:01:10Z
+      b,0.3,"Leeds, High St",2027-01-04T10:01:10+01:00
+      a,0.4,"Leeds, High St",2027-01-04T09:02:10Z
+      a,0.5,"Leeds, High St",2027-01-04T09:03:10Z
+      a,0.6,"Leeds, High St",2027-01-04T09:04:10Z
+      a,0.7,"Leeds, High St",2027-01-04T09:05:10Z
+      b,0.8,"Leeds, High St",2027-01-04T10:05:10+01:00
+      a,0.9,"Leeds, High St",2027-01-04T09:06:10Z
+      b,0.0,"Leeds, High St",2027-01-04T10:06:10+01:00
+      a,0.1,"Leeds, High St",2027-01-04T09:07:10Z
+      b,0.2,"Leeds, High St",2027-01-04T10:07:10+01:00
+      """,
+  }
+
+  expected = """
+    2027-01-04 08:58 until 2027-01-04 09:10, UTC (12 minutes)
+
+    Store           Region  Healthy  One server  Cut off  Maintenance  Unknown  Open, up  Open, down  Availability
+    Leeds, High St  North         5           3        0            0        4         8           0       100.00%
+
+    Monitor silent    Length
+    2027-01-04 08:58      2m
+    2027-01-04 09:08      2m
+
+    """
+  files.on_machine(() => {
+    expect run_command("log.csv --stores stores.csv {period("08:58", "09:10")}")
+      == CommandResult { stdout: expected }
+  })
+}
+
+test "a log that --svg names is left as it was" {
+  files = Files {
+    stores: stores_of(["Leeds,North,24/7"]),
+    log: log_of([("Leeds,a", "x"), ("Leeds,b", "x")]),
+  }
+
+  files.on_machine(() => {
+    expect run_command("log.csv --stores stores.csv {period("09:00", "09:01")} --svg ./log.csv")
+      == refusal(2, "--svg names one of the inputs")
+    expect read_file("log.csv") == files.log
+  })
+}

@@ -228,3 +228,29 @@ test "a server is silent once it's overdue for five minutes between outages, and
     """
   expect files.run("{period("09:00", "09:40")} --faults") == Answer { stdout: expected }
 }
+
+test "a short outage that takes the servers' heartbeats in different minutes is two faults" {
+  files = Files {
+    stores: stores_of(["Leeds,North,24/7"]),
+    log: log_of([
+      ("Leeds,a", "xxxxx...xxxx"),
+      ("Leeds,b", "xxxx...xxxxx"),
+      ("monitor,", "xxxxxxxxxxxx"),
+    ]),
+  }
+
+  expected = """
+    2027-01-04 09:00 until 2027-01-04 09:12, UTC (12 minutes)
+
+    Store  Region  Healthy  One server  Cut off  Maintenance  Unknown  Open, up  Open, down  Availability
+    Leeds  North         8           4        0            0        0        12           0       100.00%
+
+    Server faults: 2, not back: 0
+
+    Store  Server  Began             Heard again       One server  Open  Cut off  Shared
+    Leeds  b       2027-01-04 09:04  2027-01-04 09:07           3     3        0       -
+    Leeds  a       2027-01-04 09:05  2027-01-04 09:08           3     3        0       -
+
+    """
+  expect files.run("{period("09:00", "09:12")} --faults") == Answer { stdout: expected }
+}

@@ -1,6 +1,6 @@
 // When an outage begins and ends, and which outages are one incident.
 import server/scenarios
-import ./command { Files, log_of, period, stores_of, windows_of }
+import ./command { Answer, Files, log_of, period, stores_of, windows_of }
 
 with scenarios
 
@@ -82,4 +82,47 @@ test "a store that recovers while the monitor is silent isn't cut off when it co
 
   expect files.run(period("09:00", "09:24")).rows("Incident")
     == ["1 2027-01-04 09:03 5m 5 Single store Oban"]
+}
+
+test "the last --together says how far apart an incident's outages may begin" {
+  files = Files {
+    stores: stores_of([
+      "Bath,South,24/7", "Hull,North,24/7", "Leeds,North,24/7", "Truro,South,24/7",
+      "York,North,24/7", "Dover,South,24/7",
+    ]),
+    log: log_of([
+      ("Bath,a", "xxxxxx....xxxxx...xx"),
+      ("Bath,b", "xxxxxx....xxxxx...xx"),
+      ("Dover,a", "xxxxxxxxxxxxxxxxxxxx"),
+      ("Dover,b", "xxxxxxxxxxxxxxxxxxxx"),
+      ("Hull,a", "xxxxxxxxxxxxxx...xxx"),
+      ("Hull,b", "xxxxxxxxxxxxxx...xxx"),
+      ("Leeds,a", "xxxxx....xxxxxxxxxxx"),
+      ("Leeds,b", "xxxxx....xxxxxxxxxxx"),
+      ("Truro,a", "xxx...xxxxxxxxxxxxxx"),
+      ("Truro,b", "xxx...xxxxxxxxxxxxxx"),
+      ("York,a", "xxxxx.....xxxxxxxxxx"),
+      ("York,b", "xxxxx.....xxxxxxxxxx"),
+    ]),
+  }
+
+  expected = """
+    2027-01-04 09:00 until 2027-01-04 09:20, UTC (20 minutes)
+
+    Store  Region  Healthy  One server  Cut off  Maintenance  Unknown  Open, up  Open, down  Availability
+    Leeds  North        16           0        4            0        0        16           4        80.00%
+    York   North        15           0        5            0        0        15           5        75.00%
+    Bath   South        13           0        7            0        0        13           7        65.00%
+    Hull   North        17           0        3            0        0        17           3        85.00%
+    Truro  South        17           0        3            0        0        17           3        85.00%
+    Dover  South        20           0        0            0        0        20           0       100.00%
+
+    Incident  Began             Length  Open, down  Reach                             Stores
+           1  2027-01-04 09:03      3m           3  Single store                      Truro
+           2  2027-01-04 09:05      5m          13  Regional: North, and 1 elsewhere  Bath, Leeds, York
+           3  2027-01-04 09:14      4m           6  Scattered stores                  Bath, Hull
+
+    """
+  expect files.run("{period("09:00", "09:20")} --together 9 --together 1")
+    == Answer { stdout: expected }
 }

@@ -253,3 +253,34 @@ test "a mistake in the replaced column stops the run" {
   expect files.run(period("09:00", "09:05"))
     == Answer { exit_code: 1, stderr: "strips: {message}\n" }
 }
+
+test "a name is only retired if its replacement is heard in this log, even before the period" {
+  files = Files {
+    stores: stores_of(["Leeds,North,24/7,b > c", "York,North,24/7,b > c"], with_replaced),
+    log: log_of(
+      [
+        ("Leeds,a", "xxxxxxxxxxxx"),
+        ("Leeds,b", "xxxxxxxxxxxx"),
+        ("York,a", "xxxxxxxxxxxx"),
+        ("York,b", "xxxxxxxxxxxx"),
+        ("York,c", "x..........."),
+      ],
+      start: "2027-01-04T08:58",
+    ),
+  }
+
+  expected = """
+    2027-01-04 09:00 until 2027-01-04 09:10, UTC (10 minutes)
+
+    Store  Region  Healthy  One server  Cut off  Maintenance  Unknown  Open, up  Open, down  Availability
+    Leeds  North        10           0        0            0        0        10           0       100.00%
+    York   North         0          10        0            0        0        10           0       100.00%
+
+    Server faults: 1, not back: 1
+
+    Store  Server  Began             Heard again  One server  Open  Cut off  Shared
+    York   c       2027-01-04 08:59  not back             10    10        0       -
+
+    """
+  expect files.run("{period("09:00", "09:10")} --faults") == Answer { stdout: expected }
+}

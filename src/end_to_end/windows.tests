@@ -115,3 +115,32 @@ test "the wait for a heartbeat after a window isn't charged, unless it takes a w
   expect files.run("{period("09:00", "11:00")} --interval 15 --faults")
     == Answer { stdout: expected }
 }
+
+test "with --misses 1, a server that first falls overdue after a window is charged" {
+  files = Files {
+    stores: stores_of(["Leeds,North,24/7", "York,North,24/7"]),
+    windows: windows_of(["*,2027-01-04 10:00,2027-01-04 10:15"]),
+    log: log_of([
+      ("Leeds,a", heard_at([45, 60, 75, 90, 105])),
+      ("Leeds,b", heard_at([46, 61, 88, 103])),
+      ("York,a", heard_at([45, 60, 75, 90, 105])),
+      ("York,b", heard_at([59, 88, 103])),
+    ]),
+  }
+
+  expected = """
+    2027-01-04 10:00 until 2027-01-04 10:45, UTC (45 minutes)
+
+    Store  Region  Healthy  One server  Cut off  Maintenance  Unknown  Open, up  Open, down  Availability
+    Leeds  North        33          12        0            0        0        45           0       100.00%
+    York   North        31           0        0           14        0        31           0       100.00%
+
+    Server faults: 1, not back: 0
+
+    Store  Server  Began             Heard again       One server  Open  Cut off  Shared
+    Leeds  b       2027-01-04 10:16  2027-01-04 10:28          12    12        0       -
+
+    """
+  expect files.run("{period("10:00", "10:45")} --interval 15 --misses 1 --faults")
+    == Answer { stdout: expected }
+}
