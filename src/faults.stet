@@ -1,6 +1,6 @@
 // Finds the faults of a store's servers: the silences that left it on one server.
 import ./history
-import ./silences { Server, Servers }
+import ./servers { Server, Servers }
 import ./spans { Minute, Span, Spans, avoids, count_minutes, covers, latest }
 import ./timeline { Evidence }
 import ./uptime { minutes_in }

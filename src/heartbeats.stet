@@ -6,7 +6,8 @@ import csv
 import time
 import ./calendar
 import ./chain { BadInput, Store }
-import ./silences { Cadence, Pulse, Server, Servers }
+import ./servers { Cadence, Server, Servers }
+import ./silences { Pulse }
 import ./spans { Minute, Span, Spans }
 import ./succession
 

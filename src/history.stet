@@ -1,6 +1,7 @@
 // What happened to one store during the reporting period.
 import ./chain { Store }
-import ./silences { Cadence, Servers }
+import ./servers { Cadence, Servers }
+import ./silences
 import ./spans { Minute, Span, Spans, count_minutes, covers }
 import ./timeline { Evidence, Segment, State, is_timeline_of, length_where }
 import ./uptime { Uptime, minutes_in }

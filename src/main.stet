@@ -11,7 +11,7 @@ import ./picture
 import ./printout
 import ./repairs { Repairs }
 import ./report { Report, Settings }
-import ./silences { Cadence, Positive }
+import ./servers { Cadence, Positive }
 import ./spans { Minute, Span }
 
 // Turns the heartbeats of store servers into a table of availability, and a picture of it.

@@ -1,6 +1,6 @@
 // Follows the rules of README.md and NOTES.md a minute at a time. It shares no code with the
 // program.
-import ./silences { Cadence }
+import ./servers { Cadence }
 import ./timeline { State }
 
 pub const log_minutes = 90

@@ -6,7 +6,8 @@ import ./heartbeats { Heard }
 import ./history { History }
 import ./incidents { Incident }
 import ./order
-import ./silences { Cadence }
+import ./servers { Cadence }
+import ./silences
 import ./spans { Minute, Span, are_apart, covers }
 import ./timeline { length_where }
 import ./uptime

@@ -4,7 +4,7 @@
 // minute.
 import random
 import ./model { Sender, flags, log_minutes }
-import ./silences { Cadence }
+import ./servers { Cadence }
 import ./timeline { State }
 
 table Shop | region: Str | hours: Str                         | zone: Str {

@@ -1,3 +1,4 @@
+import ./servers { Server }
 import ./sketches { marked, sketch_of, span }
 
 // An x is a store's heartbeat, and an o is the monitor's own.

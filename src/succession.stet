@@ -1,5 +1,5 @@
 // Makes one server of a line of names, in which each replaced those before it.
-import ./silences { Server, Successor }
+import ./servers { Server, Successor }
 import ./spans { Minute, Span, Spans, covers, earliest, latest }
 
 // `vouched` has the minutes that all heartbeats under this name vouch for, retired or not.

@@ -1,6 +1,7 @@
 // Works out a store's planned time. Work that ends inside its window can't be seen to have ended
 // until the next heartbeat, so the window lasts through the wait for that.
-import ./silences { Cadence, Level, Positive, Servers, Silences }
+import ./servers { Cadence, Positive, Servers }
+import ./silences { Level, Silences }
 import ./spans { Minute, Span, Spans, covers, latest }
 
 // Whether a sender was overdue as a window ended, and `minute` is part of the wait for a heartbeat

@@ -1,4 +1,5 @@
-import ./silences { Cadence, Server }
+import ./servers { Server }
+import ./silences
 import ./sketches { marked, sketch_of, span }
 
 // Returns the planned minutes of a store whose servers send every four minutes.
