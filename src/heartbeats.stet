@@ -6,8 +6,8 @@ import csv
 import time
 import ./calendar
 import ./chain { BadInput, Store }
+import ./monitor { Pulse }
 import ./servers { Cadence, Server, Servers }
-import ./silences { Pulse }
 import ./spans { Minute, Span, Spans }
 import ./succession
 

@@ -38,7 +38,7 @@ test "the monitor's rows may be repeated and out of order, and count in whole se
   times = "05:28.9 00:59 01:59 00:59.5 02:59 03:59 06:31 08:01 09:01 10:01 11:01"
   rows = times.words().map(at => "1970-01-01T00:{at}Z,monitor,\n").join("")
   heard = read_log("time,store,server\n{rows}{rows}")
-  expect silences.of_monitor(heard.any_heard, heard.pulse, 2).within(span(0, 12)) == [span(7, 8)]
+  expect monitor.silent_time(heard.any_heard, heard.pulse, 2).within(span(0, 12)) == [span(7, 8)]
 }
 
 const advice = `If it replaced one, say so in the column "replaced" of the list of stores`

@@ -6,8 +6,8 @@ import ./grouping
 import ./heartbeats { Heard }
 import ./history { History }
 import ./incidents { Reach }
+import ./monitor
 import ./report { Report, Settings }
-import ./silences
 import ./spans { Minute }
 
 // Faults that began together in two or more stores.
@@ -42,7 +42,7 @@ pub fn Repairs.of(stores: [Store], heard: Heard, report: Report) -> Repairs {
   require heard.stores.size == stores.size
   spec period = report.settings.period
   spec cadence = report.settings.cadence
-  spec silent = Frozen.of(silences.of_monitor(heard.any_heard, heard.pulse, cadence.interval))
+  spec silent = Frozen.of(monitor.silent_time(heard.any_heard, heard.pulse, cadence.interval))
 
   // The list has each store's faults and no others, from the evidence that its row comes from.
   claim any by_store: List<List<Fault>> {
@@ -89,7 +89,7 @@ pub fn Repairs.of(stores: [Store], heard: Heard, report: Report) -> Repairs {
 fn find_faults(stores: [Store], heard: Heard, settings: Settings) -> List<List<Fault>> {
   require heard.stores.size == stores.size
   spec silent =
-    Frozen.of(silences.of_monitor(heard.any_heard, heard.pulse, settings.cadence.interval))
+    Frozen.of(monitor.silent_time(heard.any_heard, heard.pulse, settings.cadence.interval))
   claim result.size == stores.size
   claim every at, own in result {
     evidence =
@@ -98,7 +98,7 @@ fn find_faults(stores: [Store], heard: Heard, settings: Settings) -> List<List<F
   }
 
   Settings { period, cadence, .. } = settings
-  monitor_silent = Frozen.of(silences.of_monitor(heard.any_heard, heard.pulse, cadence.interval))
+  monitor_silent = Frozen.of(monitor.silent_time(heard.any_heard, heard.pulse, cadence.interval))
   List.filled_by(stores.size, at => {
     evidence = history.evidence_for(stores[at], heard.stores[at], monitor_silent, cadence, period)
     faults.of_store(at, heard.stores[at], evidence, period)

@@ -5,9 +5,9 @@ import ./chain { Store }
 import ./heartbeats { Heard }
 import ./history { History }
 import ./incidents { Incident }
+import ./monitor
 import ./order
 import ./servers { Cadence }
-import ./silences
 import ./spans { Minute, Span, are_apart, covers }
 import ./timeline { length_where }
 import ./uptime
@@ -37,7 +37,7 @@ pub fn Report.of(stores: [Store], heard: Heard, settings: Settings) -> Report {
   require heard.stores.size == stores.size
   spec span = settings.period
   spec interval = settings.cadence.interval
-  spec silent = Frozen.of(silences.of_monitor(heard.any_heard, heard.pulse, interval))
+  spec silent = Frozen.of(monitor.silent_time(heard.any_heard, heard.pulse, interval))
   claim identical(result.settings, settings)
 
   // Every listed store has exactly one row.
@@ -68,7 +68,7 @@ pub fn Report.of(stores: [Store], heard: Heard, settings: Settings) -> Report {
   claim every minute: Int {
     covers(result.monitor_silent, minute)
       == (span.start <= minute < span.end
-        and silences.is_monitor_silent(heard.any_heard.list, heard.pulse, interval, minute))
+        and monitor.is_monitor_silent(heard.any_heard.list, heard.pulse, interval, minute))
   }
 
   claim every shown in result.stores {
@@ -89,7 +89,7 @@ pub fn Report.of(stores: [Store], heard: Heard, settings: Settings) -> Report {
     == result.stores.sum(shown => length_where(shown.timeline, uptime.is_down))
 
   Settings { period, cadence, .. } = settings
-  monitor_silent = Frozen.of(silences.of_monitor(heard.any_heard, heard.pulse, cadence.interval))
+  monitor_silent = Frozen.of(monitor.silent_time(heard.any_heard, heard.pulse, cadence.interval))
   histories = List.filled_by(stores.size, at => {
     History.of(stores[at], heard.stores[at], monitor_silent, cadence, period)
   })

@@ -1,4 +1,4 @@
-// Works out from heartbeats when the monitor, a store or one of its servers was silent.
+// Works out from heartbeats when a store or one of its servers was silent.
 //
 // Each level is judged only on time when the level above it was heard. So a silent monitor isn't
 // blamed on the stores, and a store that's cut off isn't blamed on one of its servers.
@@ -6,7 +6,7 @@ part proofs/silences
 
 import ./servers { Cadence, Positive, Servers }
 import ./spans {
-  Minute, Span, Spans, are_apart, avoids, count_minutes, covers, earliest, includes, latest,
+  Minute, Span, Spans, are_apart, avoids, count_minutes, covers, earliest, includes, is_gap, latest,
 }
 
 // The silences of a store and of each of its servers. These may overlap: a store that's cut off
@@ -15,179 +15,6 @@ pub data Silences { cut_off: Spans, a: Spans, b: Spans }
 
 pub spec fn Silences.has_silent_server(self, minute: Int) -> Bool {
   covers(@a.list, minute) or covers(@b.list, minute)
-}
-
-// The monitor's own heartbeats, which came at `seconds` since 1970. They usually come every
-// `interval` minutes from the first to the last, which is `usual_gap` when it's counted in seconds.
-pub type Pulse { seconds: List<Int>, usual_gap: Int, interval: Int, lasting: Span }
-  claim @seconds.is_sorted()
-
-pub fn Pulse.of(heartbeats: Set<Int>) -> Pulse? {
-  seconds = heartbeats.keys().sorted()
-  var minutes = seconds.map(second => second.floor_div(60))
-  minutes.dedup()
-  if minutes.size < 2 { return none }
-  Pulse {
-    usual_gap: median_gap(seconds),
-    seconds,
-    interval: median_gap(minutes),
-    lasting: Span { start: minutes[0], end: minutes[minutes.size - 1] },
-  }
-}
-
-// With the median, neither a crash nor a restart's early heartbeat sets the usual gap.
-fn median_gap(times: [Int]) -> Int {
-  require times.size >= 2
-
-  gaps = List.filled_by(times.size - 1, at => times[at + 1] - times[at]).sorted()
-  gaps[gaps.size / 2]
-}
-
-spec fn Pulse.minute_at(self, at: Int) -> Int { @seconds[at].floor_div(60) }
-
-spec fn Pulse.is_on_time(self, at: Int) -> Bool {
-  2 * (@seconds[at] - @seconds[at - 1]) < 3 * @usual_gap
-}
-
-// Whether a heartbeat came in the minute before `run`, and the next came on time in the one after.
-spec fn is_bridged(run: Span, pulse: Pulse?) -> Bool {
-  pulse is some(own) and any at in 1..own.seconds.size {
-    own.minute_at(at - 1) == run.start - 1 and own.minute_at(at) == run.end and own.is_on_time(at)
-  }
-}
-
-fn Pulse.bridges(self, run: Span) -> Bool {
-  claim result == is_bridged(run, self)
-
-  next = @seconds.partition_point(second => second < 60 * run.start)
-  if next == 0 or next == @seconds.size { return false }
-  (before, after) = (@seconds[next - 1], @seconds[next])
-  before.floor_div(60) == run.start - 1
-    and after.floor_div(60) == run.end
-    and 2 * (after - before) < 3 * @usual_gap
-}
-
-// Whether `minute` is in a run in which nobody was heard for a whole interval, and which the
-// monitor's own heartbeats don't bridge. That's the servers' interval, or the monitor's own while
-// it has a pulse.
-pub spec fn is_quiet(heard: [Span], pulse: Pulse?, interval: Int, minute: Int) -> Bool {
-  any quiet: Span {
-    quiet.start <= minute < quiet.end
-      and is_gap(heard, quiet)
-      and (quiet.end - quiet.start >= interval or skips_a_beat(quiet, pulse))
-      and not is_bridged(quiet, pulse)
-  }
-}
-
-spec fn skips_a_beat(quiet: Span, pulse: Pulse?) -> Bool {
-  pulse is some(own)
-    and quiet.end - quiet.start >= own.interval
-    and quiet.start < own.lasting.end
-    and own.lasting.start < quiet.end
-}
-
-// Whether `minute` is quiet, or there are quiet minutes on both sides of it with fewer than the
-// interval plus two minutes between them.
-pub spec fn is_monitor_silent(heard: [Span], pulse: Pulse?, interval: Int, minute: Int) -> Bool {
-  any before: Minute {
-    any after: Minute {
-      before <= minute <= after
-        and after - before - 1 < interval + 2
-        and is_quiet(heard, pulse, interval, before)
-        and is_quiet(heard, pulse, interval, after)
-    }
-  }
-}
-
-// Whether the monitor's heartbeats from `first` to `last` were all logged, on time and at most two
-// minutes apart, for longer than a brief return.
-spec fn Pulse.keeps_time(self, first: Int, last: Int, heard: [Span], interval: Int) -> Bool {
-  0 <= first <= last < @seconds.size
-    and @minute_at(last) + 1 - @minute_at(first) >= interval + 2
-    and every at in first..=last { covers(heard, @minute_at(at)) }
-    and every at in first + 1..=last { @is_on_time(at) and @seconds[at] - @seconds[at - 1] <= 120 }
-}
-
-spec fn is_keeping_time(heard: [Span], pulse: Pulse?, interval: Int, minute: Int) -> Bool {
-  pulse is some(own) and any first in 0..own.seconds.size {
-    any last in first..own.seconds.size {
-      own.keeps_time(first, last, heard, interval)
-        and own.minute_at(first) <= minute <= own.minute_at(last)
-    }
-  }
-}
-
-// Returns when the monitor wasn't listening, given the minutes in which it heard from anyone.
-pub fn of_monitor(heard: Spans, pulse: Pulse?, interval: Positive) -> Spans {
-  // A whole interval without a heartbeat is a silence from its first minute to its last, unless
-  // it's just the wait for one of the monitor's own that came on time.
-  claim every gap in heard.gaps() {
-    if (gap.end - gap.start >= interval or skips_a_beat(gap, pulse))
-        and not is_bridged(gap, pulse) {
-      every minute in gap.start..gap.end { covers(result.list, minute) }
-    }
-  }
-
-  // No other time is, apart from the monitor's brief returns.
-  claim every minute: Int {
-    covers(result.list, minute) == is_monitor_silent(heard.list, pulse, interval, minute)
-  }
-
-  // While it logs about once a minute and on time, it's never taken to be silent.
-  claim every minute: Int {
-    if is_keeping_time(heard.list, pulse, interval, minute) { not covers(result.list, minute) }
-  }
-
-  gaps = quiet_gaps(heard, pulse, interval)
-  proof never_silent(heard.list, pulse, interval)
-
-  // A brief return has a quiet minute on each side of it.
-  prove every at in 1..gaps.size {
-    if gaps[at].start - gaps[at - 1].end < interval + 2 {
-      every minute in gaps[at - 1].end..gaps[at].start {
-        is_monitor_silent(heard.list, pulse, interval, minute)
-      }
-    }
-  } by {
-    prove covers(gaps, gaps[at - 1].end - 1) and covers(gaps, gaps[at].start)
-  }
-
-  Spans.of(gaps + brief_returns(gaps, interval))
-}
-
-fn quiet_gaps(heard: Spans, pulse: Pulse?, interval: Positive) -> List<Span> {
-  claim are_apart(result)
-  claim every minute: Int {
-    covers(result, minute) == is_quiet(heard.list, pulse, interval, minute)
-  }
-
-  gaps = heard.gaps()
-  proof gaps_are_listed(heard.list, gaps)
-  gaps.filter(gap => {
-    own = pulse else return gap.length() >= interval
-    skips_own = gap.length() >= own.interval and gap.clip(own.lasting) is not none
-    (gap.length() >= interval or skips_own) and not own.bridges(gap)
-  })
-}
-
-// A monitor that keeps crashing hears a few heartbeats each time it starts. That says nothing about
-// the other servers, unless it listens for a whole interval between two partial minutes.
-fn brief_returns(gaps: [Span], interval: Positive) -> List<Span> {
-  proved require are_apart(gaps)
-  claim every minute: Int {
-    covers(result, minute) == any at in 1..gaps.size {
-      gaps[at - 1].end <= minute < gaps[at].start
-        and gaps[at].start - gaps[at - 1].end < interval + 2
-    }
-  }
-
-  var brief = List<Span>()
-  for at in 1..gaps.size {
-    between = Span { start: gaps[at - 1].end, end: gaps[at].start }
-    if between.length() < interval + 2 { brief.push(between) }
-  }
-
-  brief
 }
 
 // Whether a minute is neither excused nor next to one that is.
@@ -232,13 +59,6 @@ spec fn count_overdue(excused: [Span], gap: Span) -> Int {
 spec fn is_too_long(gap: Span, level: Level, excused: [Span], cadence: Cadence) -> Bool {
   count_missed(excused, cadence.interval, gap) >= cadence.misses
     or (level == :server and count_overdue(excused, gap) >= (cadence.misses + 2) * cadence.interval)
-}
-
-// Whether `gap` runs from one vouched minute to the next.
-spec fn is_gap(vouched: [Span], gap: Span) -> Bool {
-  avoids(vouched, gap)
-    and (gap.start == earliest or covers(vouched, gap.start - 1))
-    and (gap.end == latest or covers(vouched, gap.end))
 }
 
 // Whether `minute` is in a gap that's too long. Its first minute is let off if excused time begins
@@ -425,7 +245,7 @@ fn find(level: Level, vouched: Spans, excused: Spans, cadence: Cadence) -> Spans
   judged = clear_of(excused)
   var silences = List<Span>()
   gaps = vouched.gaps()
-  proof gaps_are_listed(vouched.list, gaps)
+  proof spans.gaps_are_listed(vouched.list, gaps)
   proof long_absences_are_silent(level, vouched.list, gaps, excused.list, cadence)
   proof long_dead_is_silent(vouched.list, gaps, excused.list, cadence)
   for at, gap in gaps {

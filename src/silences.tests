@@ -1,15 +1,6 @@
+import ./monitor { Pulse }
 import ./servers { Server }
 import ./sketches { marked, sketch_of, span }
-
-// An x is a store's heartbeat, and an o is the monitor's own.
-fn monitor(heard: Str, interval: Positive = 1) -> Text {
-  var own = Set<Int>()
-  for minute, mark in heard.bytes {
-    if mark == 'o' { _ = own.add(60 * minute) }
-  }
-
-  sketch_of(of_monitor(marked(heard.replace("o", "x")), Pulse.of(own), interval), heard.size)
-}
 
 fn pair(a: Spans, b: Spans) -> Servers {
   Servers { a: Server { name: "a", vouched: a }, b: Server { name: "b", vouched: b } }
@@ -22,31 +13,6 @@ fn store(a: Str, b: Str, monitor_silent: Str = "", interval: Positive = 1) -> (T
   found =
     of_store(servers, marked(monitor_silent).union(outside_log), Cadence { interval, misses: 3 })
   (sketch_of(found.cut_off, a.size), sketch_of(found.a.union(found.b), a.size))
-}
-
-test "the monitor is silent when nobody is heard for a whole interval" {
-  expect monitor("..xxx.xxx...") == "xx...x...xxx"
-  expect monitor("x..x..x...x..x..x", interval: 3) == ".......xxx......."
-  expect monitor("....") == "xxxx"
-}
-
-test "the monitor's own interval is enough for a silence, from its first heartbeat to its last" {
-  expect monitor("x..x..ooooo.ooooo..x..x", interval: 3) == "...........x..........."
-  expect monitor("o.o.o.o.o..o.oo.o.o", interval: 3) == ".........xx........"
-  expect monitor("x..x..o..x..x", interval: 3) == "............."
-}
-
-test "the monitor's own heartbeats don't hide a silence, however seldom they come" {
-  expect monitor("oxxxoxxxo..xoxxxo") == ".........xx......"
-}
-
-test "the wait for an on-time heartbeat isn't a silence, unless it's part of a brief return" {
-  expect monitor("o.o.o.o...o.o.o.o") == ".......xxx......."
-  expect monitor("o.o.o.o...o.o...o.o.o.o", interval: 2) == ".......xxxxxxxxx......."
-}
-
-test "a monitor that only comes back for a moment is still silent" {
-  expect monitor("xxx..x..xx..xxx") == "...xxxxxxxxx..."
 }
 
 test "two lost heartbeats are forgiven, and three are a silence" {
@@ -120,7 +86,7 @@ fn listen(
   }
 
   pulse = if has_pulse { Pulse.of(Set.of(heard.map(one => 60 * one.start))) } else { none }
-  monitor_silent = of_monitor(Spans.of(heard), pulse, cadence.interval)
+  monitor_silent = monitor.silent_time(Spans.of(heard), pulse, cadence.interval)
   (monitor_silent, of_store(pair(Spans.of(a), Spans.of(b)), monitor_silent, cadence))
 }
 

@@ -33,6 +33,13 @@ pub spec fn avoids(spans: [Span], stretch: Span) -> Bool {
   every minute in stretch.start..stretch.end { not covers(spans, minute) }
 }
 
+// Whether `gap` runs from one minute that the spans have to the next.
+pub spec fn is_gap(spans: [Span], gap: Span) -> Bool {
+  avoids(spans, gap)
+    and (gap.start == earliest or covers(spans, gap.start - 1))
+    and (gap.end == latest or covers(spans, gap.end))
+}
+
 pub spec fn are_apart(spans: [Span]) -> Bool {
   every i in 0..spans.size {
     every j in i + 1..spans.size { spans[i].end < spans[j].start }

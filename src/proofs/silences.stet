@@ -1,54 +1,5 @@
 part of silences
 
-proof fn gaps_are_listed(vouched: [Span], gaps: [Span]) {
-  require are_apart(gaps)
-  require every minute in earliest..latest { covers(gaps, minute) != covers(vouched, minute) }
-  claim every gap in gaps { is_gap(vouched, gap) }
-  claim every gap: Span {
-    if is_gap(vouched, gap) { gaps.has(gap) }
-  }
-}
-
-// Each minute from one heartbeat to a later one has a heartbeat, or lies between two that follow.
-proof fn lies_between_beats(own: Pulse, first: Int, last: Int, minute: Int) {
-  require 0 <= first <= last < own.seconds.size
-  require own.minute_at(first) < minute <= own.minute_at(last)
-  claim any at in first + 1..=last { own.minute_at(at - 1) < minute <= own.minute_at(at) }
-  decreases last - first
-
-  if minute <= own.minute_at(last - 1) { lies_between_beats(own, first, last - 1, minute) }
-}
-
-proof fn never_silent(heard: [Span], pulse: Pulse?, interval: Int) {
-  claim every minute: Int {
-    if is_keeping_time(heard, pulse, interval, minute) {
-      not is_monitor_silent(heard, pulse, interval, minute)
-    }
-  }
-
-  own = pulse else return
-  prove every first in 0..own.seconds.size {
-    every last in first..own.seconds.size {
-      if own.keeps_time(first, last, heard, interval) {
-        every minute in own.minute_at(first)..=own.minute_at(last) {
-          not is_monitor_silent(heard, pulse, interval, minute)
-        }
-      }
-    }
-  } by {
-    never_quiet(own, first, last, heard, interval)
-  }
-}
-
-proof fn never_quiet(own: Pulse, first: Int, last: Int, heard: [Span], interval: Int) {
-  require own.keeps_time(first, last, heard, interval)
-  claim every minute in own.minute_at(first)..=own.minute_at(last) {
-    not is_quiet(heard, own, interval, minute)
-  } by {
-    if minute > own.minute_at(first) { lies_between_beats(own, first, last, minute) }
-  }
-}
-
 spec fn missed_in_part(part: Span, gap: Span, interval: Positive) -> Int {
   (part.end - part.start + if part.start == gap.start { interval - 1 } else { 0 }) / interval
 }
@@ -165,7 +116,7 @@ proof fn long_absences_are_silent(
       }
     }
   } by {
-    gaps_are_listed(vouched, gaps)
+    spans.gaps_are_listed(vouched, gaps)
     if gaps.first_where(gap => gap.start <= stretch.start and stretch.end <= gap.end) is some(gap) {
       missed_in_stretch(stretch, gap, excused, cadence)
     }
@@ -201,7 +152,7 @@ proof fn long_dead_is_silent(vouched: [Span], gaps: [Span], excused: [Span], cad
     }
   }
 
-  gaps_are_listed(vouched, gaps)
+  spans.gaps_are_listed(vouched, gaps)
   prove every wait: Span {
     every minute in wait.start..wait.end - cadence.interval - 1 {
       if avoids(vouched, wait)

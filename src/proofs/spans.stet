@@ -7,6 +7,15 @@ pub proof fn ends_are_outside(spans: [Span]) {
   }
 }
 
+pub proof fn gaps_are_listed(spans: [Span], gaps: [Span]) {
+  require are_apart(gaps)
+  require every minute in earliest..latest { covers(gaps, minute) != covers(spans, minute) }
+  claim every gap in gaps { is_gap(spans, gap) }
+  claim every gap: Span {
+    if is_gap(spans, gap) { gaps.has(gap) }
+  }
+}
+
 pub proof fn count_splits(start: Int, middle: Int, end: Int, is_counted: fn(Int) -> Bool) {
   require start <= middle <= end
   claim count_minutes(start, end, is_counted)
