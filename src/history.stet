@@ -160,8 +160,8 @@ pub fn evidence_for(
 
   found = silences.of_store(servers, monitor_silent, cadence)
   spec excused = found.cut_off.list + monitor_silent.list
-  proof windows.wait_is_added(:server, servers.a.vouched.list, excused, cadence)
-  proof windows.wait_is_added(:server, servers.b.vouched.list, excused, cadence)
+  proof windows.wait_is_added(servers.a.vouched.list, excused, cadence)
+  proof windows.wait_is_added(servers.b.vouched.list, excused, cadence)
   maintenance = windows.planned_time(store.maintenance, servers, found, cadence.interval)
   Evidence {
     monitor_silent,

@@ -13,9 +13,6 @@ import ./spans {
 // stays so through a silence of the monitor.
 pub data Silences { cut_off: Spans, a: Spans, b: Spans }
 
-// What's being judged: a whole store, or one of its servers.
-pub type Level = store | server
-
 pub fn of_store(servers: Servers, monitor_silent: Spans, cadence: Cadence) -> Silences {
   spec a = servers.a.vouched.list
   spec b = servers.b.vouched.list
@@ -81,119 +78,89 @@ pub fn of_store(servers: Servers, monitor_silent: Spans, cadence: Cadence) -> Si
 
   // A store is cut off exactly when its servers and their retired names are silent as one.
   claim every minute in earliest..latest {
-    covers(result.cut_off.list, minute)
-      == is_silent(:store, all, monitor_silent.list, cadence, minute)
+    covers(result.cut_off.list, minute) == is_silent(all, monitor_silent.list, cadence, minute)
   }
 
   // Each server is judged on the time when its store was heard.
   claim every minute in earliest..latest {
     unheard = result.cut_off.list + monitor_silent.list
-    covers(result.a.list, minute) == is_silent(:server, a, unheard, cadence, minute)
-      and covers(result.b.list, minute) == is_silent(:server, b, unheard, cadence, minute)
+    covers(result.a.list, minute) == is_server_silent(a, unheard, cadence, minute)
+      and covers(result.b.list, minute) == is_server_silent(b, unheard, cadence, minute)
   }
 
   reached = servers.reached()
-  cut_off = find(:store, reached, monitor_silent, cadence)
+  cut_off = cut_off_time(reached, Excused.of(monitor_silent), cadence)
   store_unheard = cut_off.union(monitor_silent)
+  excused = Excused.of(store_unheard)
+
   spec unheard = cut_off.list + monitor_silent.list
-  proof only_minutes_matter(
-    :store, reached.list, all, monitor_silent.list, monitor_silent.list, cadence,
-  )
-  proof only_minutes_matter(:server, a, a, store_unheard.list, unheard, cadence)
-  proof only_minutes_matter(:server, b, b, store_unheard.list, unheard, cadence)
+  proof only_minutes_matter(reached.list, all, monitor_silent.list, monitor_silent.list, cadence)
+  proof only_minutes_matter(a, a, store_unheard.list, unheard, cadence)
+  proof only_minutes_matter(b, b, store_unheard.list, unheard, cadence)
+  proof long_absences_are_silent(all, reached.gaps(), monitor_silent.list, cadence)
+  proof long_absences_are_silent(a, servers.a.vouched.gaps(), unheard, cadence)
+  proof long_absences_are_silent(b, servers.b.vouched.gaps(), unheard, cadence)
+  proof long_dead_is_silent(a, servers.a.vouched.gaps(), unheard, cadence)
+  proof long_dead_is_silent(b, servers.b.vouched.gaps(), unheard, cadence)
   Silences {
     cut_off,
-    a: find(:server, servers.a.vouched, store_unheard, cadence),
-    b: find(:server, servers.b.vouched, store_unheard, cadence),
+    a: server_silent_time(servers.a.vouched, excused, cadence),
+    b: server_silent_time(servers.b.vouched, excused, cadence),
   }
 }
 
-// Returns the gaps in `vouched` in which too many heartbeats were missed, or a server was long
-// overdue. No heartbeat could have been heard in `excused` time, so that doesn't count.
-fn find(level: Level, vouched: Spans, excused: Spans, cadence: Cadence) -> Spans {
+// No heartbeat could have been heard in `time`. `judged` has the minutes that are neither in it nor
+// next to it, since a silence seldom begins or ends on the minute.
+type Excused { time: read Spans, judged: Spans }
   claim every minute: Int {
-    not (covers(vouched.list, minute) and covers(result.list, minute))
+    covers(@judged.list, minute) == is_judged(@time.list, minute)
   }
 
+fn Excused.of(time: Spans) -> Excused {
+  claim result.time == time
+
+  judged = Spans.of(time.gaps().filter_map(gap => {
+    if gap.length() > 2 { Span { start: gap.start + 1, end: gap.end - 1 } } else { none }
+  }))
+
+  Excused { time, judged }
+}
+
+fn cut_off_time(reached: Spans, excused: Excused, cadence: Cadence) -> Spans {
   claim every minute in earliest..latest {
-    covers(result.list, minute) == is_silent(level, vouched.list, excused.list, cadence, minute)
+    covers(result.list, minute) == is_silent(reached.list, excused.time.list, cadence, minute)
   }
 
-  claim every stretch: Span {
-    if is_long_absence(stretch, vouched.list, excused.list, cadence) {
-      includes(result.list, stretch)
-    }
-  }
+  if reached.list.is_empty() { return Spans.of([spans.all_time]) }
 
-  claim every minute: Int {
-    if level == :server and is_long_dead(vouched.list, excused.list, cadence, minute) {
-      covers(result.list, minute)
-    }
+  gaps = reached.gaps()
+  proof spans.gaps_are_listed(reached.list, gaps)
+  too_long = gaps.filter(gap => misses_too_many(gap, excused, cadence))
+  blamed_time(too_long, excused.time, cadence.interval)
+}
+
+fn server_silent_time(vouched: Spans, excused: Excused, cadence: Cadence) -> Spans {
+  claim every minute in earliest..latest {
+    covers(result.list, minute)
+      == is_server_silent(vouched.list, excused.time.list, cadence, minute)
   }
 
   if vouched.list.is_empty() { return Spans.of([spans.all_time]) }
 
-  judged = clear_of(excused)
-  var silences = List<Span>()
   gaps = vouched.gaps()
   proof spans.gaps_are_listed(vouched.list, gaps)
-  proof long_absences_are_silent(level, vouched.list, gaps, excused.list, cadence)
-  proof long_dead_is_silent(vouched.list, gaps, excused.list, cadence)
-  for at, gap in gaps {
-    invariant every minute: Int {
-      covers(silences, minute)
-        == any done in gaps[..at] { is_silenced_by(done, level, excused.list, cadence, minute) }
-    }
+  too_long = gaps.filter(gap => {
+    misses_too_many(gap, excused, cadence) or is_long_overdue(gap, excused.time, cadence)
+  })
 
-    proof parts_count_missed(gap, judged.within(gap), excused.list, cadence.interval)
-    is_silence = missed_in(gap, judged, cadence.interval) >= cadence.misses
-      or (level == :server and is_long_overdue(gap, excused, cadence))
-    if not is_silence { continue }
-
-    // A heartbeat that was due in the minute before excused time may have been lost to it.
-    is_at_edge = excused.has(gap.start + 1) and not excused.has(gap.start)
-    start = if is_at_edge { gap.start + 1 } else { gap.start }
-    end = end_of_silence(gap, excused, cadence.interval)
-    if start < end { silences.push(Span { start, end }) }
-  }
-
-  Spans.of(silences)
+  blamed_time(too_long, excused.time, cadence.interval)
 }
 
-// A store may be heard too briefly between outages for any of a server's heartbeats to count as
-// missed, so its overdue minutes are added up too.
-fn is_long_overdue(gap: Span, excused: Spans, cadence: Cadence) -> Bool {
-  claim result == (count_overdue(excused.list, gap) >= (cadence.misses + 2) * cadence.interval)
+fn misses_too_many(gap: Span, excused: Excused, cadence: Cadence) -> Bool {
+  claim result == (count_missed(excused.time.list, cadence.interval, gap) >= cadence.misses)
 
-  proof overdue_is_the_rest(gap, excused.within(gap), excused.list)
-  overdue = gap.length() - excused.within(gap).sum(part => part.length())
-  overdue >= (cadence.misses + 2) * cadence.interval
-}
-
-// A sender that's heard within an interval of excused time may have recovered during it, so its
-// silence ends there. The extra minute is the partial one in which listening resumed.
-fn end_of_silence(gap: Span, excused: Spans, interval: Positive) -> Minute {
-  claim result <= gap.end
-  claim every minute in gap.start..gap.end {
-    (minute < result)
-      == every earlier in gap.end - interval - 1..minute + 1 { not covers(excused.list, earlier) }
-  }
-
-  from = max(earliest, gap.end - interval - 1)
-  run = excused.run_at(from)
-  if run.is_inside { from } else { min(run.until, gap.end) }
-}
-
-// Returns the minutes that are neither in `excused` nor next to it. A silence seldom begins or ends
-// on the minute, so it has usually taken part of its neighbors.
-fn clear_of(excused: Spans) -> Spans {
-  claim every minute: Int {
-    covers(result.list, minute) == is_judged(excused.list, minute)
-  }
-
-  Spans.of(excused.gaps().filter_map(gap => {
-    if gap.length() > 2 { Span { start: gap.start + 1, end: gap.end - 1 } } else { none }
-  }))
+  proof parts_count_missed(gap, excused.judged.within(gap), excused.time.list, cadence.interval)
+  missed_in(gap, excused.judged, cadence.interval) >= cadence.misses
 }
 
 // Counts the heartbeats that were surely due in the judged parts of a gap. One is due as the gap
@@ -208,4 +175,52 @@ fn missed_in(gap: Span, judged: Spans, interval: Positive) -> Int {
       part.length() / interval
     }
   })
+}
+
+// A store may be heard too briefly between outages for any of a server's heartbeats to count as
+// missed, so its overdue minutes are added up too.
+fn is_long_overdue(gap: Span, excused: Spans, cadence: Cadence) -> Bool {
+  claim result == (count_overdue(excused.list, gap) >= (cadence.misses + 2) * cadence.interval)
+
+  proof overdue_is_the_rest(gap, excused.within(gap), excused.list)
+  overdue = gap.length() - excused.within(gap).sum(part => part.length())
+  overdue >= (cadence.misses + 2) * cadence.interval
+}
+
+// Returns the silences that gaps make, once they've been found too long.
+fn blamed_time(gaps: [Span], excused: Spans, interval: Positive) -> Spans {
+  claim every minute: Int {
+    covers(result.list, minute)
+      == any gap in gaps { is_blamed_in(gap, excused.list, interval, minute) }
+  }
+
+  var silences = List<Span>()
+  for at, gap in gaps {
+    invariant every minute: Int {
+      covers(silences, minute)
+        == any done in gaps[..at] { is_blamed_in(done, excused.list, interval, minute) }
+    }
+
+    // A heartbeat that was due in the minute before excused time may have been lost to it.
+    is_at_edge = excused.has(gap.start + 1) and not excused.has(gap.start)
+    start = if is_at_edge { gap.start + 1 } else { gap.start }
+    end = end_of_silence(gap, excused, interval)
+    if start < end { silences.push(Span { start, end }) }
+  }
+
+  Spans.of(silences)
+}
+
+// A sender that's heard within an interval of excused time may have recovered during it, so its
+// silence ends there. The extra minute is the partial one in which listening resumed.
+fn end_of_silence(gap: Span, excused: Spans, interval: Positive) -> Minute {
+  claim result <= gap.end
+  claim every minute in gap.start..gap.end {
+    (minute < result)
+      == every earlier in gap.end - interval - 1..minute + 1 { not covers(excused.list, earlier) }
+  }
+
+  from = max(earliest, gap.end - interval - 1)
+  run = excused.run_at(from)
+  if run.is_inside { from } else { min(run.until, gap.end) }
 }

@@ -1,7 +1,7 @@
 // Works out a store's planned time. Work that ends inside its window can't be seen to have ended
 // until the next heartbeat, so the window lasts through the wait for that.
 import ./servers { Cadence, Positive, Servers }
-import ./silences { Level, Silences }
+import ./silences { Silences }
 import ./spans { Minute, Span, Spans, covers, latest }
 
 // Whether a sender was overdue as a window ended, and `minute` is part of the wait for a heartbeat
@@ -65,13 +65,13 @@ fn end_of_wait(window: Span, vouched: Spans, silent: Spans, interval: Positive) 
   if is_heard_soon and silent.has(window.end - 1) { run.until } else { window.end }
 }
 
-// A sender that's silent in the wait after a window was already silent as the window ended.
-pub proof fn wait_is_added(level: Level, vouched: [Span], excused: [Span], cadence: Cadence) {
+// A server that's silent in the wait after a window was already silent as the window ended.
+pub proof fn wait_is_added(vouched: [Span], excused: [Span], cadence: Cadence) {
   claim every window: Span {
     every minute: Int {
       if is_wait_after(window, vouched, cadence.interval, minute)
-          and silences.is_silent(level, vouched, excused, cadence, minute) {
-        silences.is_silent(level, vouched, excused, cadence, window.end - 1)
+          and silences.is_server_silent(vouched, excused, cadence, minute) {
+        silences.is_server_silent(vouched, excused, cadence, window.end - 1)
       }
     }
   }

@@ -56,7 +56,6 @@ proof fn parts_count_missed(gap: Span, parts: [Span], excused: [Span], interval:
 
 // A silence depends on which minutes the spans have, and not on how they're divided.
 proof fn only_minutes_matter(
-  level: Level,
   vouched: [Span],
   same_vouched: [Span],
   excused: [Span],
@@ -66,8 +65,13 @@ proof fn only_minutes_matter(
   require every minute: Int { covers(vouched, minute) == covers(same_vouched, minute) }
   require every minute: Int { covers(excused, minute) == covers(same_excused, minute) }
   claim every minute in earliest..latest {
-    is_silent(level, vouched, excused, cadence, minute)
-      == is_silent(level, same_vouched, same_excused, cadence, minute)
+    is_silent(vouched, excused, cadence, minute)
+      == is_silent(same_vouched, same_excused, cadence, minute)
+  }
+
+  claim every minute in earliest..latest {
+    is_server_silent(vouched, excused, cadence, minute)
+      == is_server_silent(same_vouched, same_excused, cadence, minute)
   }
 
   prove if vouched.size > 0 { covers(vouched, vouched[0].start) }
@@ -101,7 +105,6 @@ proof fn missed_in_stretch(stretch: Span, gap: Span, excused: [Span], cadence: C
 }
 
 proof fn long_absences_are_silent(
-  level: Level,
   vouched: [Span],
   gaps: [Span],
   excused: [Span],
@@ -111,9 +114,7 @@ proof fn long_absences_are_silent(
   require every minute in earliest..latest { covers(gaps, minute) != covers(vouched, minute) }
   claim every stretch: Span {
     if is_long_absence(stretch, vouched, excused, cadence) {
-      every minute in stretch.start..stretch.end {
-        is_silent(level, vouched, excused, cadence, minute)
-      }
+      every minute in stretch.start..stretch.end { is_silent(vouched, excused, cadence, minute) }
     }
   } by {
     spans.gaps_are_listed(vouched, gaps)
@@ -148,7 +149,7 @@ proof fn long_dead_is_silent(vouched: [Span], gaps: [Span], excused: [Span], cad
   require every minute in earliest..latest { covers(gaps, minute) != covers(vouched, minute) }
   claim every minute: Int {
     if is_long_dead(vouched, excused, cadence, minute) {
-      is_silent(:server, vouched, excused, cadence, minute)
+      is_server_silent(vouched, excused, cadence, minute)
     }
   }
 
@@ -158,13 +159,13 @@ proof fn long_dead_is_silent(vouched: [Span], gaps: [Span], excused: [Span], cad
       if avoids(vouched, wait)
           and count_minutes(wait.start, minute + 1, one => not covers(excused, one))
             >= (cadence.misses + 2) * cadence.interval {
-        is_silent(:server, vouched, excused, cadence, minute)
+        is_server_silent(vouched, excused, cadence, minute)
       }
     }
   } by {
     if gaps.first_where(gap => gap.start <= wait.start and wait.end <= gap.end) is some(gap) {
       spans.count_splits(wait.start, minute + 1, gap.end, one => not covers(excused, one))
-      prove is_too_long(gap, :server, excused, cadence)
+      prove count_overdue(excused, gap) >= (cadence.misses + 2) * cadence.interval
     }
   }
 }

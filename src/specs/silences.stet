@@ -41,37 +41,36 @@ spec fn count_overdue(excused: [Span], gap: Span) -> Int {
   count_minutes(gap.start, gap.end, minute => not covers(excused, minute))
 }
 
-// Whether enough of a gap's heartbeats were missed, or it's a server's and is too long in all.
-spec fn is_too_long(gap: Span, level: Level, excused: [Span], cadence: Cadence) -> Bool {
-  count_missed(excused, cadence.interval, gap) >= cadence.misses
-    or (level == :server and count_overdue(excused, gap) >= (cadence.misses + 2) * cadence.interval)
-}
-
-// Whether `minute` is in a gap that's too long. Its first minute is let off if excused time begins
-// in the next. So is all that follows excused time, if the gap ends within an interval of that.
-spec fn is_silenced_by(
-  gap: Span,
-  level: Level,
-  excused: [Span],
-  cadence: Cadence,
-  minute: Int,
-) -> Bool {
+// Whether `minute` is part of the silence that a long gap makes. Its first minute is let off if
+// excused time begins in the next. So is all that follows excused time, if the gap ends within an
+// interval of that.
+spec fn is_blamed_in(gap: Span, excused: [Span], interval: Int, minute: Int) -> Bool {
   gap.start <= minute < gap.end
-    and is_too_long(gap, level, excused, cadence)
     and not (minute == gap.start and covers(excused, minute + 1) and not covers(excused, minute))
-    and every earlier in gap.end - cadence.interval - 1..minute + 1 { not covers(excused, earlier) }
+    and every earlier in gap.end - interval - 1..minute + 1 { not covers(excused, earlier) }
 }
 
-// README.md's rule for a server or a store. One that was never heard is silent throughout.
-pub spec fn is_silent(
-  level: Level,
+// README.md's rule for a store or a server that misses too many heartbeats. One that was never
+// heard is silent throughout.
+pub spec fn is_silent(vouched: [Span], excused: [Span], cadence: Cadence, minute: Int) -> Bool {
+  vouched.size == 0 or any gap: Span {
+    is_gap(vouched, gap)
+      and count_missed(excused, cadence.interval, gap) >= cadence.misses
+      and is_blamed_in(gap, excused, cadence.interval, minute)
+  }
+}
+
+// A server is silent by that rule, and also when it's overdue for too long in all.
+pub spec fn is_server_silent(
   vouched: [Span],
   excused: [Span],
   cadence: Cadence,
   minute: Int,
 ) -> Bool {
-  vouched.size == 0 or any gap: Span {
-    is_gap(vouched, gap) and is_silenced_by(gap, level, excused, cadence, minute)
+  is_silent(vouched, excused, cadence, minute) or any gap: Span {
+    is_gap(vouched, gap)
+      and count_overdue(excused, gap) >= (cadence.misses + 2) * cadence.interval
+      and is_blamed_in(gap, excused, cadence.interval, minute)
   }
 }
 
