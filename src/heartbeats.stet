@@ -7,9 +7,9 @@ import time
 import ./calendar
 import ./chain { BadInput, Store }
 import ./monitor { Pulse }
-import ./servers { Cadence, Server, Servers }
+import ./servers { Cadence, Servers }
 import ./spans { Minute, Span, Spans }
-import ./succession
+import ./succession { Roster }
 
 // `any_heard` has the minutes in which the monitor logged anything. `stores` is in the order of the
 // list of stores.
@@ -18,13 +18,11 @@ pub data Heard { any_heard: Spans, pulse: Pulse?, stores: List<Servers> }
 data Row { time: Text, store: Text, server: Text }
 Row is csv.Csv
 
-type Sender { name: Text, vouched: List<Span> }
-
 pub type Reader {
   rows: csv.LineReader,
   cadence: Cadence,
   positions: Map<Text, Int>,
-  servers: List<List<List<Sender>>>,  // Each store has up to two servers, each with its names.
+  rosters: List<Roster>,  // In the order of the list of stores.
   minutes: Set<Minute> = Set(),
   monitor_seconds: Set<Int> = Set(),
 }
@@ -32,11 +30,8 @@ pub type Reader {
 pub fn Reader.new(stores: [Store], cadence: Cadence) -> Reader {
   var positions = Map<Text, Int>()
   for position, store in stores { positions[store.name] = position }
-  servers = stores.map(store => {
-    store.replaced.map(names => names.map(name => Sender { name, vouched: [] }))
-  })
-
-  Reader { rows: csv.named_line_reader(','), cadence, positions, servers }
+  rosters = stores.map(store => Roster(store.replaced))
+  Reader { rows: csv.named_line_reader(','), cadence, positions, rosters }
 }
 
 pub fn Reader.add_line(edit self, line: [u8]) {
@@ -65,21 +60,11 @@ fn Reader.add_row(edit self, row: Row) {
 
   position = @positions.get(row.store) else fail @mistake("\"{row.store}\" isn't a listed store")
   if row.server.is_empty() { fail @mistake("the server has no name") }
-  vouched = @cadence.vouched_by(minute)
-  for edit senders in @servers[position] {
-    if edit senders.first_where(sender => sender.name == row.server) is some(sender) {
-      spans.add_to(edit sender.vouched, vouched)
-      return
-    }
-  }
-
-  if @servers[position].size == 2 {
+  if not @rosters[position].add_heartbeat(row.server, @cadence.vouched_by(minute)) {
     fail @mistake(
       "\"{row.server}\" would be a third server in \"{row.store}\". If it replaced one, say so in the column \"replaced\" of the list of stores"
     )
   }
-
-  @servers[position].push([Sender { name: row.server, vouched: [vouched] }])
 }
 
 pub fn Reader.finish(take self) -> Heard {
@@ -89,16 +74,8 @@ pub fn Reader.finish(take self) -> Heard {
   Heard {
     any_heard: Spans.of(@minutes.map(minute => Span { start: minute, end: minute + 1 })),
     pulse: Pulse.of(@monitor_seconds),
-    stores: @servers.map(pair => Servers { a: server_at(pair, 0), b: server_at(pair, 1) }),
+    stores: @rosters.map(roster => roster.servers()),
   }
-}
-
-// A server that the log never names was never heard.
-fn server_at(servers: [List<Sender>], position: Int) -> Server {
-  senders = servers.get(position) else return Server { name: none, vouched: Spans.of([]) }
-  succession.server_of(senders.map(sender => {
-    succession.Sender { name: sender.name, vouched: Spans.of(sender.vouched) }
-  }))
 }
 
 fn Reader.mistake(self, message: Str) -> BadInput { BadInput { line: @rows.line, message } }

@@ -3,7 +3,7 @@ import ./sketches { marked, sketch_of }
 // Each name has a sketch of its heartbeats. They're called a, b, c and so on.
 fn server(sketches: [Str], interval: Int = 1) -> Server {
   server_of(List.filled_by(sketches.size, at => {
-    Sender { name: "abcd"[at..at + 1], vouched: marked(sketches[at], interval) }
+    Name { text: "abcd"[at..at + 1], vouched: marked(sketches[at], interval).list }
   }))
 }
 
