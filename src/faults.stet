@@ -1,6 +1,6 @@
 // Finds the faults of a store's servers: the silences that left it on one server.
 import ./history
-import ./servers { Server, Servers }
+import ./servers { Server }
 import ./spans { Minute, Span, Spans, avoids, count_minutes, covers, latest }
 import ./timeline { Evidence }
 import ./uptime { minutes_in }
@@ -79,19 +79,20 @@ spec fn are_faults_of_server(
 }
 
 // Whether these are the faults of one of the store's servers, and then those of the other.
-pub spec fn are_faults_of(
-  faults: [Fault],
-  store: Int,
-  servers: Servers,
-  evidence: Evidence,
-  period: Span,
-) -> Bool {
+pub spec fn are_faults_of(faults: [Fault], store: Int, evidence: Evidence, period: Span) -> Bool {
   any split in 0..=faults.size {
-    are_faults_of_server(faults[..split], store, servers.a, evidence.silences.a, evidence, period)
+    are_faults_of_server(
+      faults[..split],
+      store,
+      evidence.servers.a,
+      evidence.silences.a,
+      evidence,
+      period,
+    )
       and are_faults_of_server(
         faults[split..],
         store,
-        servers.b,
+        evidence.servers.b,
         evidence.silences.b,
         evidence,
         period,
@@ -103,13 +104,18 @@ spec fn is_unheard_in(server: Server, silent: Spans) -> Bool {
   every silence in silent.list { avoids(server.vouched.list, silence) }
 }
 
-pub fn of_store(store: Int, servers: Servers, evidence: Evidence, period: Span) -> List<Fault> {
-  proved require is_unheard_in(servers.a, evidence.silences.a)
-  proved require is_unheard_in(servers.b, evidence.silences.b)
-  claim are_faults_of(result, store, servers, evidence, period)
+// Whether neither server is silent in a minute that it vouches for.
+pub spec fn is_consistent(evidence: Evidence) -> Bool {
+  is_unheard_in(evidence.servers.a, evidence.silences.a)
+    and is_unheard_in(evidence.servers.b, evidence.silences.b)
+}
 
-  a = of_server(store, servers.a, evidence.silences.a, evidence, period)
-  b = of_server(store, servers.b, evidence.silences.b, evidence, period)
+pub fn of_store(store: Int, evidence: Evidence, period: Span) -> List<Fault> {
+  proved require is_consistent(evidence)
+  claim are_faults_of(result, store, evidence, period)
+
+  a = of_server(store, evidence.servers.a, evidence.silences.a, evidence, period)
+  b = of_server(store, evidence.servers.b, evidence.silences.b, evidence, period)
   prove (a + b)[..a.size] == a and (a + b)[a.size..] == b
   a + b
 }

@@ -13,7 +13,7 @@ import ./succession { Roster }
 
 // `any_heard` has the minutes in which the monitor logged anything. `stores` is in the order of the
 // list of stores.
-pub data Heard { any_heard: Spans, pulse: Pulse?, stores: List<Servers> }
+pub data Heard { any_heard: Spans, pulse: Pulse?, stores: List<Frozen<Servers>> }
 
 data Row { time: Text, store: Text, server: Text }
 Row is csv.Csv
@@ -74,7 +74,7 @@ pub fn Reader.finish(take self) -> Heard {
   Heard {
     any_heard: Spans.of(@minutes.map(minute => Span { start: minute, end: minute + 1 })),
     pulse: Pulse.of(@monitor_seconds),
-    stores: @rosters.map(roster => roster.servers()),
+    stores: @rosters.map(roster => Frozen.of(roster.servers())),
   }
 }
 

@@ -57,7 +57,14 @@ pub spec fn are_outages_of(outages: [Outage], evidence: Evidence, period: Span) 
     }
 }
 
-pub data History { name: Text, region: Text, timeline: List<Segment>, outages: List<Outage> }
+// The timeline and the outages come from `evidence`, and so do the faults if they're asked for.
+pub data History {
+  name: Text,
+  region: Text,
+  evidence: Evidence,
+  timeline: List<Segment>,
+  outages: List<Outage>,
+}
 
 pub spec fn History.is_at(self, minute: Int, state: State) -> Bool {
   any segment in @timeline {
@@ -115,12 +122,12 @@ pub spec fn History.is_fair_to(
 
 pub fn evidence_for(
   store: Store,
-  servers: Servers,
+  servers: Frozen<Servers>,
   monitor_silent: Frozen<Spans>,
   cadence: Cadence,
   period: Span,
 ) -> Evidence {
-  claim result.monitor_silent == monitor_silent
+  claim result.servers == servers and result.monitor_silent == monitor_silent
   claim result.silences == silences.of_store(servers, monitor_silent, cadence)
   claim every minute: Int {
     covers(result.maintenance.list, minute)
@@ -164,6 +171,7 @@ pub fn evidence_for(
   proof windows.wait_is_added(servers.b.vouched.list, excused, cadence)
   maintenance = windows.planned_time(store.maintenance, servers, found, cadence.interval)
   Evidence {
+    servers,
     monitor_silent,
     silences: found,
     maintenance,
@@ -173,7 +181,7 @@ pub fn evidence_for(
 
 pub fn History.of(
   store: Store,
-  servers: Servers,
+  servers: Frozen<Servers>,
   monitor_silent: Frozen<Spans>,
   cadence: Cadence,
   period: Span,
@@ -200,12 +208,9 @@ pub fn History.of(
   }
 
   claim result.name == store.name and result.region == store.region
-  claim result.follows(evidence_for(store, servers, monitor_silent, cadence, period), period)
-  claim are_outages_of(
-    result.outages,
-    evidence_for(store, servers, monitor_silent, cadence, period),
-    period,
-  )
+  claim result.evidence == evidence_for(store, servers, monitor_silent, cadence, period)
+  claim result.follows(result.evidence, period)
+  claim are_outages_of(result.outages, result.evidence, period)
 
   claim result.is_fair_to(store, servers, monitor_silent, cadence, period)
   claim every minute in period.start..period.end {
@@ -224,7 +229,7 @@ pub fn History.of(
   proof uptime.states_add_up(segments)
   proof uptime.figures_count_minutes(segments, evidence, period)
   outages = outages_in(evidence, period)
-  History { name: store.name, region: store.region, timeline: segments, outages }
+  History { name: store.name, region: store.region, evidence, timeline: segments, outages }
 }
 
 fn outages_in(evidence: Evidence, period: Span) -> List<Outage> {

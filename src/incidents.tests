@@ -1,11 +1,11 @@
-import ./sketches { span }
+import ./sketches { history_in, span }
 
 fn store(region: Str, starts: [Int]) -> History {
   outages = starts.map(began => {
     Outage { began, is_start_seen: true, extent: span(began, began + 3), downtime: 3 }
   })
 
-  History { name: "", region, timeline: [], outages }
+  history_in(region, outages)
 }
 
 // Gives each start to a store of its own, and returns the starts in each incident.

@@ -154,13 +154,9 @@ fn run(options: Options) {
 
   claim if succeeds { last Report.of returned found and print(found, _) returned _ }
 
-  // The repair list is made only if it's asked for, from that report and what it was made from.
-  claim before Repairs.of(stores, heard, shown) {
-    options.faults
-      and last Report.of(listed, log, _) returned found
-      and identical(listed, stores)
-      and identical(log, heard)
-      and identical(found, shown)
+  // The repair list is made only if it's asked for, from that report.
+  claim before Repairs.of(shown) {
+    options.faults and last Report.of returned found and identical(found, shown)
   }
 
   claim before picture.render(_, shown) {
@@ -185,7 +181,7 @@ fn run(options: Options) {
   stores = read_chain(options, settings.clocks)
   heard = read_log(options.heartbeats, stores, settings.cadence)
   found = Report.of(stores, heard, settings)
-  repairs = if options.faults { Repairs.of(stores, heard, found) } else { none }
+  repairs = if options.faults { Repairs.of(found) } else { none }
   if options.svg is some(file) {
     io.save_or_print(file.path(), add => add(picture.render(found, repairs))) catch e {
       fail Failure { trouble: :unwritable, message: "the picture wasn't saved: {e}" }

@@ -1,8 +1,8 @@
+import ./sketches { history_in }
+
 // Each letter of `regions` is a store's region.
 fn arranged(regions: Str, groups: [List<Int>]) -> List<Int> {
-  stores =
-    regions.char_list().map(c => History { name: "", region: "{c}", timeline: [], outages: [] })
-  arrange(stores, groups)
+  arrange(regions.char_list().map(c => history_in("{c}")), groups)
 }
 
 fn are_adjacent(group: [Int], rows: [Int]) -> Bool {

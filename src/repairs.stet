@@ -1,13 +1,10 @@
 // Puts together the repair list that --faults adds to a report. It only reads the report, so asking
 // for it changes nothing else.
-import ./chain { Store }
 import ./faults { Fault }
 import ./grouping
-import ./heartbeats { Heard }
 import ./history { History }
 import ./incidents { Reach }
-import ./monitor
-import ./report { Report, Settings }
+import ./report { Report }
 import ./spans { Minute }
 
 // Faults that began together in two or more stores.
@@ -38,19 +35,15 @@ spec fn hits_several_stores(group: [Fault]) -> Bool {
   any fault in group { fault.store != group[0].store }
 }
 
-pub fn Repairs.of(stores: [Store], heard: Heard, report: Report) -> Repairs {
-  require heard.stores.size == stores.size
-  spec period = report.settings.period
-  spec cadence = report.settings.cadence
-  spec silent = Frozen.of(monitor.silent_time(heard.any_heard, heard.pulse, cadence.interval))
+pub fn Repairs.of(report: Report) -> Repairs {
+  proved require every shown in report.stores { faults.is_consistent(shown.evidence) }
 
   // The list has each store's faults and no others, from the evidence that its row comes from.
   claim any by_store: List<List<Fault>> {
-    by_store.size == stores.size
+    by_store.size == report.stores.size
       and is_permutation(result.faults, by_store.flat_map(own => own))
       and every at, own in by_store {
-        evidence = history.evidence_for(stores[at], heard.stores[at], silent, cadence, period)
-        faults.are_faults_of(own, at, heard.stores[at], evidence, period)
+        faults.are_faults_of(own, at, report.stores[at].evidence, report.settings.period)
       }
   }
 
@@ -74,7 +67,10 @@ pub fn Repairs.of(stores: [Store], heard: Heard, report: Report) -> Repairs {
 
   claim every one in result.shared { one.is_summary(report.stores) }
 
-  by_store = find_faults(stores, heard, report.settings)
+  by_store = List.filled_by(report.stores.size, at => {
+    faults.of_store(at, report.stores[at].evidence, report.settings.period)
+  })
+
   listed = by_store
     .flat_map(own => own)
     .sorted_by(fault => (fault.is_back(), fault.began, fault.store, fault.server[..]))
@@ -84,25 +80,6 @@ pub fn Repairs.of(stores: [Store], heard: Heard, report: Report) -> Repairs {
     .filter(group => group.any(fault => fault.store != group[0].store))
     .map(group => summarize(group, report.stores, region_sizes))
   Repairs { faults: listed, shared }
-}
-
-fn find_faults(stores: [Store], heard: Heard, settings: Settings) -> List<List<Fault>> {
-  require heard.stores.size == stores.size
-  spec silent =
-    Frozen.of(monitor.silent_time(heard.any_heard, heard.pulse, settings.cadence.interval))
-  claim result.size == stores.size
-  claim every at, own in result {
-    evidence =
-      history.evidence_for(stores[at], heard.stores[at], silent, settings.cadence, settings.period)
-    faults.are_faults_of(own, at, heard.stores[at], evidence, settings.period)
-  }
-
-  Settings { period, cadence, .. } = settings
-  monitor_silent = Frozen.of(monitor.silent_time(heard.any_heard, heard.pulse, cadence.interval))
-  List.filled_by(stores.size, at => {
-    evidence = history.evidence_for(stores[at], heard.stores[at], monitor_silent, cadence, period)
-    faults.of_store(at, heard.stores[at], evidence, period)
-  })
 }
 
 fn summarize(group: [Fault], stores: [History], region_sizes: Map<Text, Int>) -> SharedFault {

@@ -49,6 +49,7 @@ pub fn Report.of(stores: [Store], heard: Heard, settings: Settings) -> Report {
     evidence = history.evidence_for(stores[at], heard.stores[at], silent, settings.cadence, span)
     shown.name == stores[at].name
       and shown.region == stores[at].region
+      and shown.evidence == evidence
       and shown.follows(evidence, span)
       and history.are_outages_of(shown.outages, evidence, span)
   }

@@ -9,15 +9,12 @@ import ./sketches { span }
 import ./timeline { State }
 
 // `lines` is the log, without its header.
-fn report_on(stores: [Store], lines: [Text], cadence: Cadence, period: Span) -> (Heard, Report) {
+fn report_on(stores: [Store], lines: [Text], cadence: Cadence, period: Span) -> Report {
   var log = heartbeats.Reader.new(stores, cadence)
   log.add_line("time,store,server")
   for line in lines { log.add_line(line) }
-  heard = log.finish()
-  (
-    heard,
-    Report.of(stores, heard, Settings { period, clocks: Zone.new_utc(), cadence, together: 3 }),
-  )
+  settings = Settings { period, clocks: Zone.new_utc(), cadence, together: 3 }
+  Report.of(stores, log.finish(), settings)
 }
 
 fn read_stores(rows: Str, columns: Str = "store,region,hours") -> List<Store> {
@@ -78,7 +75,7 @@ test "a report agrees with the model" (
   if is_backwards { lines.reverse() }
   var stores = read_stores("Ayr,N,Thu 00:20-01:10\nRye,N,24/7")
   for (start, end) in windows { stores[0].maintenance.push(span(start, end)) }
-  (_, found) = report_on(stores, lines, cadence, span(from, log_minutes))
+  found = report_on(stores, lines, cadence, span(from, log_minutes))
 
   own_seconds = List.filled_by(log_minutes, m => 60 * m + 59).filter(second => own[second / 60])
   unknown = model.unknown(flags(m => a[m] or b[m] or other[m] or own[m]), own_seconds, interval)
@@ -125,7 +122,7 @@ test "a crash that the monitor's own heartbeats show is unknown time, and blamed
   }
 
   cadence = Cadence { interval, misses: 1 }
-  (_, found) = report_on(read_stores("Ayr,N,24/7"), lines, cadence, span(0, is_down.size))
+  found = report_on(read_stores("Ayr,N,24/7"), lines, cadence, span(0, is_down.size))
   for minute, state in states_in(found) {
     expect state is :healthy | :unknown
     if is_down[minute] { expect state == :unknown }
@@ -151,9 +148,9 @@ test "a swap with no gap costs the store nothing" (
 
   if is_backwards { lines.reverse() }
   stores = read_stores("Ayr,N,24/7,b > c", "store,region,hours,replaced")
-  (heard, found) = report_on(stores, lines, Cadence { interval, misses }, span(0, log_minutes))
+  found = report_on(stores, lines, Cadence { interval, misses }, span(0, log_minutes))
   expect found.stores[0].minutes(:healthy) == log_minutes
-  expect Repairs.of(stores, heard, found).faults == []
+  expect Repairs.of(found).faults == []
 }
 
 // Returns a monitor's heartbeats until past `minutes`. Each gap is at least `shortest` seconds and
@@ -196,7 +193,7 @@ test "a monitor that logs about once a minute, always on time, never hides an ou
     + store_lines("Ayr", interval, minutes, down)
     + store_lines("Rye", interval, minutes, if is_whole_chain { down } else { none })
   stores = read_stores("Ayr,N,24/7\nRye,N,24/7")
-  (_, found) = report_on(stores, lines, Cadence { interval, misses }, span(0, minutes))
+  found = report_on(stores, lines, Cadence { interval, misses }, span(0, minutes))
   for minute, state in states_in(found) {
     expect state == if down.start <= minute < down.end { :cut_off } else { :healthy }
   }
@@ -216,7 +213,7 @@ test "however slow an on-time monitor is, the whole chain is cut off between its
   own = on_time_heartbeats(seed, shortest_gap, minutes)
   lines = lines_of("monitor,", own) + store_lines("Ayr", interval, minutes, down)
   stores = read_stores("Ayr,N,24/7")
-  (_, found) = report_on(stores, lines, Cadence { interval, misses }, span(0, minutes))
+  found = report_on(stores, lines, Cadence { interval, misses }, span(0, minutes))
   states = states_in(found)
   during = own.map(second => second / 60).filter(minute => down.start <= minute < down.end)
   for minute in during[0]..=during[during.size - 1] { expect states[minute] == :cut_off }
@@ -248,7 +245,7 @@ test "work that ends inside its window is never charged" (
 
   var stores = read_stores("Ayr,N,24/7")
   stores[0].maintenance.push(window)
-  (_, found) = report_on(stores, lines, Cadence { interval, misses }, span(0, minutes))
+  found = report_on(stores, lines, Cadence { interval, misses }, span(0, minutes))
   states = states_in(found)
   expect states[window.start..window.end + interval].all(state => state is :healthy | :maintenance)
 }

@@ -1,5 +1,9 @@
 // Lets tests draw time as text, with a character for each minute from minute 0.
+import ./history { History, Outage }
+import ./servers { Server, Servers }
+import ./silences { Silences }
 import ./spans { Minute, Span, Spans }
+import ./timeline { Evidence }
 
 pub fn span(start: Minute, end: Minute) -> Span { Span { start, end } }
 
@@ -20,4 +24,22 @@ pub fn sketch_of(set: Spans, minutes: Int) -> Text {
   }
 
   sketch
+}
+
+// Returns evidence with no minutes in it, for a test to fill in.
+pub fn no_evidence() -> Evidence {
+  empty = Spans.of([])
+  unheard = Server { name: none, vouched: empty }
+  Evidence {
+    servers: Frozen.of(Servers { a: unheard, b: unheard }),
+    monitor_silent: Frozen.of(empty),
+    silences: Silences { cut_off: empty, a: empty, b: empty },
+    maintenance: empty,
+    open: empty,
+  }
+}
+
+// Returns a store's history with just what grouping and ordering look at.
+pub fn history_in(region: Str, outages: [Outage] = []) -> History {
+  History { name: "", region, evidence: no_evidence(), timeline: [], outages }
 }

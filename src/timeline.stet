@@ -1,6 +1,7 @@
 // Gives each minute of a store's time exactly one state.
 part proofs/timeline
 
+import ./servers { Servers }
 import ./silences { Silences }
 import ./spans { Minute, Span, Spans, count_minutes, covers }
 
@@ -25,8 +26,9 @@ table state_for(
   false | false | true  | false => :one_server
 }
 
-// All that's known about one store.
+// All that's known about one store. The frozen parts are shared, and not copied.
 pub data Evidence {
+  servers: Frozen<Servers>,
   monitor_silent: Frozen<Spans>,
   silences: Silences,
   maintenance: Spans,

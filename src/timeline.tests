@@ -1,4 +1,4 @@
-import ./sketches { marked, span }
+import ./sketches { marked, no_evidence, span }
 
 table letter(state: State) -> Str {
   :healthy     => "H"
@@ -10,6 +10,7 @@ table letter(state: State) -> Str {
 
 test "every mix of evidence gives one state, which is in lower case while the store is closed" {
   evidence = Evidence {
+    ..no_evidence(),
     monitor_silent: Frozen.of(marked("........xxxxxxxx....")),
     silences: Silences {
       cut_off: marked("..xx..xx..xx..xx..x."),
