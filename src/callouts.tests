@@ -1,8 +1,9 @@
 import ./sketches { span }
+import ./start { Start }
 
-fn incident(began: Int, stores: List<Int> = [0], downtime: Int = 1) -> Incident {
-  extent = span(began, began + 1)
-  Incident { began, is_start_seen: true, extent, downtime, stores, reach: :scattered }
+fn incident(minute: Int, stores: List<Int> = [0], downtime: Int = 1) -> Incident {
+  (began, extent) = (Start { minute, is_seen: true }, span(minute, minute + 1))
+  Incident { began, extent, downtime, stores, reach: :scattered }
 }
 
 test "badges that would touch go in different lanes" {

@@ -2,6 +2,7 @@
 import ./history
 import ./servers { Server }
 import ./spans { Minute, Span, Spans, avoids, count_minutes, covers, latest }
+import ./start { Start }
 import ./timeline { Evidence }
 import ./uptime { minutes_in }
 
@@ -11,8 +12,9 @@ pub data Fault {
   store: Int,    // A position in the list of stores.
   server: Text,  // The name that was in service when it began, as it's shown.
   silence: Span,
-  began: Minute,  // The first minute on one server, which may be before the period.
-  is_start_seen: Bool,  // This is false if the store was unknown or cut off just before that.
+  // The first minute on one server, which may be before the period. It isn't seen if the store was
+  // unknown or cut off just before.
+  began: Start,
   heard_again: Minute?,  // This may be after the period.
   one_server: Int,  // The minutes on one server in the period.
   open: Int,  // How many of those were in opening hours.
@@ -32,14 +34,14 @@ spec fn Fault.has(self, minute: Int) -> Bool { @silence.start <= minute < @silen
 spec fn Fault.is_true_of(self, server: Server, evidence: Evidence, period: Span) -> Bool {
   (start, end) = (max(@silence.start, period.start), min(@silence.end, period.end))
   back = @heard_again else latest
-  @server == (server.name_at(@began) else unnamed)
+  @server == (server.name_at(@began.minute) else unnamed)
     and avoids(server.vouched.list, @silence)
-    and @has(@began)
-    and evidence.is_on_one_server_at(@began)
-    and every minute in @silence.start..@began { not evidence.is_on_one_server_at(minute) }
-    and @is_start_seen == (evidence.state_at(@began - 1) is not :unknown | :cut_off)
+    and @has(@began.minute)
+    and evidence.is_on_one_server_at(@began.minute)
+    and every minute in @silence.start..@began.minute { not evidence.is_on_one_server_at(minute) }
+    and @began.is_seen == (evidence.state_at(@began.minute - 1) is not :unknown | :cut_off)
     and @silence.end <= back
-    and every minute in @began..back { not covers(server.vouched.list, minute) }
+    and every minute in @began.minute..back { not covers(server.vouched.list, minute) }
     and (@heard_again is none or covers(server.vouched.list, back))
     and @one_server > 0
     and @one_server == count_minutes(start, end, minute => evidence.is_on_one_server_at(minute))
@@ -47,7 +49,7 @@ spec fn Fault.is_true_of(self, server: Server, evidence: Evidence, period: Span)
       evidence.is_on_one_server_at(minute) and covers(evidence.open.list, minute)
     })
     and @cut_off == count_minutes(
-      max(@began, period.start),
+      max(@began.minute, period.start),
       min(back, period.end),
       minute => evidence.is_cut_off_at(minute),
     )
@@ -171,12 +173,12 @@ fn fault_in(silence: Span, store: Int, server: Server, evidence: Evidence, perio
     segment => segment.state == :one_server and segment.is_open,
     minute => evidence.is_on_one_server_at(minute) and covers(evidence.open.list, minute),
   )
+  is_seen = evidence.segment_at(began - 1, began).state is not :unknown | :cut_off
   Fault {
     store,
     server: server.name_at(began) else unnamed,
     silence,
-    began,
-    is_start_seen: evidence.segment_at(began - 1, began).state is not :unknown | :cut_off,
+    began: Start { minute: began, is_seen },
     heard_again: if unheard.end < latest { unheard.end } else { none },
     one_server: minutes_in(:one_server, reported),
     open: minutes_in(:one_server, reported.filter(segment => segment.is_open)),

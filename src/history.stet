@@ -2,17 +2,19 @@
 import ./chain { Store }
 import ./servers { Cadence, Servers }
 import ./silences
-import ./spans { Minute, Span, Spans, count_minutes, covers }
+import ./spans { Span, Spans, count_minutes, covers }
+import ./start { Start }
 import ./timeline { Evidence, Segment, State, is_timeline_of, length_where }
 import ./uptime { Uptime, minutes_in }
 import ./windows
 
 // One silence of a whole store. Maintenance or a silent monitor in the middle doesn't split it.
 pub data Outage {
-  began: Minute,        // The first minute that's cut off, which may be before the period.
-  is_start_seen: Bool,  // This is false if the monitor came back to find the store cut off.
-  extent: Span,         // From the first minute that's cut off in the period, through the last.
-  downtime: Size,       // How many of those minutes count against the store.
+  // The first minute that's cut off, which may be before the period. It isn't seen if the monitor
+  // came back to find the store cut off.
+  began: Start,
+  extent: Span,    // From the first minute that's cut off in the period, through the last.
+  downtime: Size,  // How many of those minutes count against the store.
 }
 
 pub spec fn Outage.has(self, minute: Int) -> Bool { @extent.start <= minute < @extent.end }
@@ -20,10 +22,10 @@ pub spec fn Outage.has(self, minute: Int) -> Bool { @extent.start <= minute < @e
 // Whether each field is right, for the outage that one of the store's silences makes.
 pub spec fn Outage.describes(self, silence: Span, evidence: Evidence, period: Span) -> Bool {
   (start, end) = (max(silence.start, period.start), min(silence.end, period.end))
-  silence.start <= @began <= @extent.start
-    and evidence.is_cut_off_at(@began)
-    and every minute in silence.start..@began { not evidence.is_cut_off_at(minute) }
-    and @is_start_seen == not covers(evidence.monitor_silent.list, @began - 1)
+  silence.start <= @began.minute <= @extent.start
+    and evidence.is_cut_off_at(@began.minute)
+    and every minute in silence.start..@began.minute { not evidence.is_cut_off_at(minute) }
+    and @began.is_seen == not covers(evidence.monitor_silent.list, @began.minute - 1)
     and start <= @extent.start
     and @extent.end <= end
     and evidence.is_cut_off_at(@extent.start)
@@ -281,8 +283,7 @@ fn outage_in(silence: Span, evidence: Evidence, period: Span) -> Outage? {
   reported = evidence.timeline(part)
   proof uptime.figures_count_minutes(reported, evidence, part)
   Outage {
-    began: whole.start,
-    is_start_seen: not evidence.monitor_silent.has(whole.start - 1),
+    began: Start { minute: whole.start, is_seen: not evidence.monitor_silent.has(whole.start - 1) },
     extent,
     downtime: Uptime.of(reported).down,
   }

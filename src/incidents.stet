@@ -3,7 +3,8 @@ part proofs/incidents
 
 import ./grouping { is_grouping }
 import ./history { History, Outage }
-import ./spans { Minute, Span }
+import ./spans { Span }
+import ./start { Start }
 
 pub type Reach =
   | single_store
@@ -12,8 +13,7 @@ pub type Reach =
   | whole_chain
 
 pub data Incident {
-  began: Minute,
-  is_start_seen: Bool,
+  began: Start,
   extent: Span,
   downtime: Int,
   stores: List<Int>,  // Positions in the list of stores, in order.
@@ -30,9 +30,7 @@ spec fn members_of(stores: [History]) -> [Member] {
 // Whether the incident's figures and its list of stores are exactly those of `members`.
 spec fn Incident.summarizes(self, members: [Member]) -> Bool {
   every member in members { @includes(member.store, member.outage) }
-    and any member in members {
-      @began == member.outage.began and @is_start_seen == member.outage.is_start_seen
-    }
+    and any member in members { @began == member.outage.began }
     and any member in members { @extent.start == member.outage.extent.start }
     and any member in members { @extent.end == member.outage.extent.end }
     and @downtime == members.sum(member => member.outage.downtime)
@@ -44,14 +42,14 @@ spec fn Incident.summarizes(self, members: [Member]) -> Bool {
 
 pub spec fn Incident.includes(self, store: Int, outage: Outage) -> Bool {
   @stores.has(store)
-    and @began <= outage.began
+    and @began.minute <= outage.began.minute
     and @extent.start <= outage.extent.start
     and outage.extent.end <= @extent.end
 }
 
 pub spec fn are_incidents_of(incidents: [Incident], stores: [History], together: Int) -> Bool {
   any groups: List<List<Member>> {
-    is_grouping(groups, members_of(stores), together, member => member.outage.began)
+    is_grouping(groups, members_of(stores), together, member => member.outage.began.minute)
       and groups.size == incidents.size
       and every at, incident in incidents { incident.summarizes(groups[at]) }
   } and every incident in incidents { incident.reach.fits(incident.stores, stores) }
@@ -73,7 +71,7 @@ pub fn find(stores: [History], together: Size) -> List<Incident> {
 
   region_sizes = count_regions(stores)
   members = list_members(stores)
-  groups = grouping.group(members, together, member => member.outage.began)
+  groups = grouping.group(members, together, member => member.outage.began.minute)
   found = groups.map(one => summarize(one, stores, region_sizes))
   proof nothing_is_lost(found, groups, members)
   found
@@ -106,8 +104,7 @@ fn summarize(members: [Member], stores: [History], region_sizes: Map<Text, Int>)
   claim result.summarizes(members)
   claim if are_region_sizes(region_sizes, stores) { result.reach.fits(result.stores, stores) }
 
-  first = members.min_by(member => member.outage.began) else panic("a group has an outage")
-  var extent = first.outage.extent
+  var extent = members[0].outage.extent
   for at, member in members {
     invariant every done in members[..at] {
       extent.start <= done.outage.extent.start and done.outage.extent.end <= extent.end
@@ -123,8 +120,7 @@ fn summarize(members: [Member], stores: [History], region_sizes: Map<Text, Int>)
   // A store that flaps can have two outages in one incident.
   affected = Set.of(members.map(member => member.store)).keys().sorted()
   Incident {
-    began: first.outage.began,
-    is_start_seen: first.outage.is_start_seen,
+    began: Start.of_group(members.map(member => member.outage.began)),
     extent,
     downtime: members.sum(member => member.outage.downtime),
     stores: affected,

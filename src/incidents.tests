@@ -2,7 +2,11 @@ import ./sketches { history_in, span }
 
 fn store(region: Str, starts: [Int]) -> History {
   outages = starts.map(began => {
-    Outage { began, is_start_seen: true, extent: span(began, began + 3), downtime: 3 }
+    Outage {
+      began: Start { minute: began, is_seen: true },
+      extent: span(began, began + 3),
+      downtime: 3,
+    }
   })
 
   history_in(region, outages)
@@ -47,9 +51,9 @@ expect reach("NnSs") == "Scattered stores"
 expect reach("SSNNWww") == "Regional: N, S, and 1 elsewhere"
 expect reach("NNS") == "Whole chain"
 
-type Start = Int where 0 <= it <= 30
+type Few = Int where 0 <= it <= 30
 
-test "no two incidents could have been one" (starts: [Start], together: Start) {
+test "no two incidents could have been one" (starts: [Few], together: Few) {
   groups = grouped(starts.sorted(), together)
   expect groups.flat_map(one => one) == starts.sorted()
   for at in 1..groups.size {

@@ -255,7 +255,7 @@ fn incident_key(report: Report, shown: [Callout], top: Int) -> (Html, Int) {
     y = top + (line + 1) * row_height + baseline
     lines.push("""
       {badge(incident, callout.position, margin + 9, y - 4)}
-      <text x="{margin + 170}" y="{y}" text-anchor="end">{report.describe_start(incident.began, incident.is_start_seen)}</text>
+      <text x="{margin + 170}" y="{y}" text-anchor="end">{report.describe_start(incident.began)}</text>
       <text x="{margin + 270}" y="{y}" text-anchor="end">{format_length(incident.extent.length())}</text>
       <text x="{margin + 290}" y="{y}">{unicode.truncate(incident.reach.describe(), max_reach_columns)}<tspan dx="12" fill="{faint_ink}">{some_names(report, incident)}</tspan></text>
 
@@ -295,7 +295,7 @@ fn shared_key(report: Report, repairs: Repairs?, top: Int) -> (Html, Int) {
     y = line_top + baseline
     lines.push("""
       {tag("Shared {position + 1}", margin, line_top)}
-      <text x="{left + 150}" y="{y}" text-anchor="end">{report.describe_start(one.began, one.is_start_seen)}</text>
+      <text x="{left + 150}" y="{y}" text-anchor="end">{report.describe_start(one.began)}</text>
       <text x="{left + 250}" y="{y}" text-anchor="end">{one.stores.size} stores</text>
       <text x="{left + 270}" y="{y}">{unicode.truncate(one.reach.describe(), max_reach_columns)}</text>
 

@@ -35,7 +35,7 @@ fn incidents_table(report: Report) -> Text {
   for at, incident in report.incidents {
     rows.push([
       "{at + 1}",
-      report.describe_start(incident.began, incident.is_start_seen),
+      report.describe_start(incident.began),
       format_length(incident.extent.length()),
       "{incident.downtime}",
       incident.reach.describe(),
@@ -72,12 +72,12 @@ fn faults_table(report: Report, repairs: Repairs) -> Text {
     rows.push([
       report.stores[fault.store].name,
       fault.server,
-      report.describe_start(fault.began, fault.is_start_seen),
+      report.describe_start(fault.began),
       if fault.heard_again is some(minute) { report.time(minute) } else { "not back" },
       "{fault.one_server}",
       "{fault.open}",
       "{fault.cut_off}",
-      if numbers.get(fault.began) is some(number) { "{number}" } else { "-" },
+      if numbers.get(fault.began.minute) is some(number) { "{number}" } else { "-" },
     ])
   }
 
@@ -89,7 +89,7 @@ fn shared_table(report: Report, repairs: Repairs) -> Text {
   for at, one in repairs.shared {
     rows.push([
       "{at + 1}",
-      report.describe_start(one.began, one.is_start_seen),
+      report.describe_start(one.began),
       "{one.faults.size}",
       "{count_not_back(one.faults)}",
       one.reach.describe(),

@@ -6,12 +6,12 @@ import ./history { History }
 import ./incidents { Reach }
 import ./report { Report }
 import ./spans { Minute }
+import ./start { Start }
 
 // Faults that began together in two or more stores.
 pub data SharedFault {
   faults: List<Fault>,
-  began: Minute,
-  is_start_seen: Bool,
+  began: Start,
   stores: List<Int>,  // Positions in the list of stores, in order.
   reach: Reach,
 }
@@ -21,9 +21,12 @@ pub data Repairs { faults: List<Fault>, shared: List<SharedFault> }
 
 // Whether the start, the stores and the reach are exactly those of its faults.
 spec fn SharedFault.is_summary(self, chain: [History]) -> Bool {
-  every fault in @faults { @began <= fault.began and @stores.has(fault.store) }
-    and any fault in @faults { @began == fault.began }
-    and @is_start_seen == every fault in @faults { fault.began != @began or fault.is_start_seen }
+  every fault in @faults {
+    @began.minute <= fault.began.minute and @stores.has(fault.store)
+  }
+    and any fault in @faults { @began.minute == fault.began.minute }
+    and @began.is_seen
+      == every fault in @faults { fault.began.minute != @began.minute or fault.began.is_seen }
     and every store in @stores {
       any fault in @faults { fault.store == store }
     }
@@ -52,7 +55,7 @@ pub fn Repairs.of(report: Report) -> Repairs {
     every j in i + 1..result.faults.size {
       (earlier, later) = (result.faults[i], result.faults[j])
       if earlier.is_back() == later.is_back() {
-        earlier.began <= later.began
+        earlier.began.minute <= later.began.minute
       } else {
         later.is_back()
       }
@@ -61,8 +64,12 @@ pub fn Repairs.of(report: Report) -> Repairs {
 
   // The shared faults are the groups that hit two or more stores.
   claim any groups: List<List<Fault>> {
-    grouping.is_grouping(groups, result.faults, report.settings.together, fault => fault.began)
-      and result.shared.map(one => one.faults) == groups.filter(group => hits_several_stores(group))
+    grouping.is_grouping(
+      groups,
+      result.faults,
+      report.settings.together,
+      fault => fault.began.minute,
+    ) and result.shared.map(one => one.faults) == groups.filter(group => hits_several_stores(group))
   }
 
   claim every one in result.shared { one.is_summary(report.stores) }
@@ -73,8 +80,8 @@ pub fn Repairs.of(report: Report) -> Repairs {
 
   listed = by_store
     .flat_map(own => own)
-    .sorted_by(fault => (fault.is_back(), fault.began, fault.store, fault.server[..]))
-  groups = grouping.group(listed, report.settings.together, fault => fault.began)
+    .sorted_by(fault => (fault.is_back(), fault.began.minute, fault.store, fault.server[..]))
+  groups = grouping.group(listed, report.settings.together, fault => fault.began.minute)
   region_sizes = incidents.count_regions(report.stores)
   shared = groups
     .filter(group => group.any(fault => fault.store != group[0].store))
@@ -86,12 +93,10 @@ fn summarize(group: [Fault], stores: [History], region_sizes: Map<Text, Int>) ->
   claim result.faults == group
   claim if incidents.are_region_sizes(region_sizes, stores) { result.is_summary(stores) }
 
-  first = group.min_by(fault => fault.began) else panic("a group has a fault")
   affected = Set.of(group.map(fault => fault.store)).keys().sorted()
   SharedFault {
     faults: group,
-    began: first.began,
-    is_start_seen: group.all(fault => fault.began > first.began or fault.is_start_seen),
+    began: Start.of_group(group.map(fault => fault.began)),
     stores: affected,
     reach: incidents.reach_of(affected, stores, region_sizes),
   }
@@ -102,7 +107,7 @@ fn summarize(group: [Fault], stores: [History], region_sizes: Map<Text, Int>) ->
 pub fn Repairs.shared_numbers(self) -> Map<Minute, Int> {
   var numbers = Map<Minute, Int>()
   for at, one in @shared {
-    for fault in one.faults { numbers[fault.began] = at + 1 }
+    for fault in one.faults { numbers[fault.began.minute] = at + 1 }
   }
 
   numbers

@@ -9,6 +9,7 @@ import ./monitor
 import ./order
 import ./servers { Cadence }
 import ./spans { Minute, Span, are_apart, covers }
+import ./start { Start }
 import ./timeline { length_where }
 import ./uptime
 
@@ -113,6 +114,6 @@ pub fn Report.describe_period(self) -> Text {
   "{@time(period.start)} until {@time(period.end)}, {place} ({period.length().with_noun("minute", "minutes")})"
 }
 
-pub fn Report.describe_start(self, began: Minute, is_seen: Bool) -> Text {
-  if is_seen { @time(began) } else { "by {@time(began)}" }
+pub fn Report.describe_start(self, began: Start) -> Text {
+  if began.is_seen { @time(began.minute) } else { "by {@time(began.minute)}" }
 }
