@@ -6,10 +6,11 @@ import ./axis
 import ./calendar { format_length }
 import ./callouts { Callout }
 import ./history { History }
-import ./incidents { Incident }
+import ./incidents { Incident, Reach }
 import ./repairs { Repairs }
 import ./report { Report }
 import ./spans { Span, Spans }
+import ./start { Start }
 import ./strip { Layers }
 import ./timeline { State }
 
@@ -31,10 +32,17 @@ const margin = 24
 const row_height = 22
 const baseline = 15  // Of text, from the top of its row.
 const axis_top = 104
-const tag_gap = 14  // Between a row's figures and its tag.
+const badge_radius = 9
+const badge_width = 20  // In a key.
+const tag_gap = 14      // Between a row's figures and its tag.
 const tag_padding = 6
 const max_reach_columns = 70
-const max_shared_faults = 20
+const max_names_columns = 60
+
+// A key's columns, in pixels from the end of its badges or tags.
+const began_end = 150
+const size_end = 250
+const reach_start = 270
 
 // Where the columns begin. The names' columns grow to fit the longest.
 data Columns { region: Int, strip: Int, figures: Int, end: Int }
@@ -231,76 +239,97 @@ fn badge(incident: Incident, position: Int, x: Int, y: Int) -> Html {
   number = "{position + 1}"
   size = min(11, 28 / number.size)
   """
-    <circle cx="{x}" cy="{y}" r="9" fill="{fill}" stroke="{ink}"/>
+    <circle cx="{x}" cy="{y}" r="{badge_radius}" fill="{fill}" stroke="{ink}"/>
     <text x="{x}" y="{y + size * 2 / 5}" text-anchor="middle" font-size="{size}" fill="{color}">{number}</text>
 
     """
 }
 
-// Lists the numbered incidents below the strips. Returns the list and its height.
-fn incident_key(report: Report, shown: [Callout], top: Int) -> (Html, Int) {
-  if shown.is_empty() { return ("", 0) }
+// A key is a list below the strips, with a line for each incident or shared fault.
+data KeyLine { marker: Html, began: Start, size: Text, reach: Reach, note: Html = "" }
 
+// Returns where a line of a key begins, below its heading.
+fn line_top(key_top: Int, line: Int) -> Int { key_top + (line + 1) * row_height }
+
+fn key_heading(text: Str, top: Int) -> Html {
+  "<text x='{margin}' y='{top + baseline}' font-weight='bold'>{text}</text>"
+}
+
+// Returns the key and its height.
+fn draw_key(
+  report: Report,
+  heading: Html,
+  lines: [KeyLine],
+  marker_width: Int,
+  top: Int,
+) -> (Html, Int) {
+  if lines.is_empty() { return ("", 0) }
+
+  left = margin + marker_width
+  var drawn: List<Html> = [heading]
+  for at, line in lines {
+    y = line_top(top, at) + baseline
+    drawn.push("""
+      {line.marker}
+      <text x="{left + began_end}" y="{y}" text-anchor="end">{report.describe_start(line.began)}</text>
+      <text x="{left + size_end}" y="{y}" text-anchor="end">{line.size}</text>
+      <text x="{left + reach_start}" y="{y}">{unicode.truncate(line.reach.describe(), max_reach_columns)}{line.note}</text>
+
+      """)
+  }
+
+  (Html.join(drawn), drawn.size * row_height + margin)
+}
+
+fn incident_key(report: Report, shown: [Callout], top: Int) -> (Html, Int) {
   heading = if shown.size < report.incidents.size {
     "The {shown.size} largest of {report.incidents.size} incidents. The printed report has them all."
   } else {
     "Incidents"
   }
 
-  var lines: List<Html> = [
-    "<text x='{margin}' y='{top + baseline}' font-weight='bold'>{heading}</text>",
-  ]
-  for line, callout in shown {
-    incident = report.incidents[callout.position]
-    y = top + (line + 1) * row_height + baseline
-    lines.push("""
-      {badge(incident, callout.position, margin + 9, y - 4)}
-      <text x="{margin + 170}" y="{y}" text-anchor="end">{report.describe_start(incident.began)}</text>
-      <text x="{margin + 270}" y="{y}" text-anchor="end">{format_length(incident.extent.length())}</text>
-      <text x="{margin + 290}" y="{y}">{unicode.truncate(incident.reach.describe(), max_reach_columns)}<tspan dx="12" fill="{faint_ink}">{some_names(report, incident)}</tspan></text>
+  lines = List.filled_by(shown.size, at => {
+    position = shown[at].position
+    incident = report.incidents[position]
+    KeyLine {
+      marker: badge(incident, position, margin + badge_radius, line_top(top, at) + row_height / 2),
+      began: incident.began,
+      size: format_length(incident.extent.length()),
+      reach: incident.reach,
+      note: some_names(report, incident.stores),
+    }
+  })
 
-      """)
-  }
-
-  (Html.join(lines), lines.size * row_height + margin)
+  draw_key(report, key_heading(heading, top), lines, badge_width, top)
 }
 
-fn some_names(report: Report, incident: Incident) -> Text {
-  names = incident.stores.map(store => report.stores[store].name).join(", ")
-  listed = unicode.truncate(names, 60)
-  if incident.stores.size > 1 { "{incident.stores.size} stores: {listed}" } else { listed }
+fn some_names(report: Report, stores: [Int]) -> Html {
+  listed = unicode.truncate(report.describe_stores(stores), max_names_columns)
+  text = if stores.size > 1 { "{stores.size} stores: {listed}" } else { listed }
+  """
+    <tspan dx="12" fill="{faint_ink}">{text}</tspan>
+    """
 }
 
-// Lists the shared faults with the most stores, with tags where incidents have round badges.
-// Returns the list and its height.
+// Shared faults have tags where incidents have round badges.
 fn shared_key(report: Report, repairs: Repairs?, top: Int) -> (Html, Int) {
   some(Repairs { shared, .. }) = repairs else return ("", 0)
-  if shared.is_empty() { return ("", 0) }
-
-  largest_first = List.filled_by(shared.size, at => at).sorted_by(at => -shared[at].stores.size)
-  shown = largest_first.first_items(max_shared_faults).sorted()
+  shown = callouts.choose_shared(shared)
   heading = if shown.size < shared.size {
     "The {shown.size} of {shared.size} shared server faults with the most stores. The printed report has them all."
   } else {
     "Shared server faults"
   }
 
-  var lines: List<Html> = [
-    "<text x='{margin}' y='{top + baseline}' font-weight='bold'>{heading}</text>\n",
-  ]
-  left = margin + tag_width("Shared {shared.size}")
-  for line, position in shown {
-    one = shared[position]
-    line_top = top + (line + 1) * row_height
-    y = line_top + baseline
-    lines.push("""
-      {tag("Shared {position + 1}", margin, line_top)}
-      <text x="{left + 150}" y="{y}" text-anchor="end">{report.describe_start(one.began)}</text>
-      <text x="{left + 250}" y="{y}" text-anchor="end">{one.stores.size} stores</text>
-      <text x="{left + 270}" y="{y}">{unicode.truncate(one.reach.describe(), max_reach_columns)}</text>
+  lines = List.filled_by(shown.size, at => {
+    one = shared[shown[at]]
+    KeyLine {
+      marker: tag("Shared {shown[at] + 1}", margin, line_top(top, at)),
+      began: one.began,
+      size: "{one.stores.size} stores",
+      reach: one.reach,
+    }
+  })
 
-      """)
-  }
-
-  (Html.join(lines), lines.size * row_height + margin)
+  draw_key(report, "{key_heading(heading, top)}\n", lines, tag_width("Shared {shared.size}"), top)
 }

@@ -39,7 +39,7 @@ fn incidents_table(report: Report) -> Text {
       format_length(incident.extent.length()),
       "{incident.downtime}",
       incident.reach.describe(),
-      incident.stores.map(store => report.stores[store].name).join(", "),
+      report.describe_stores(incident.stores),
     ])
   }
 
@@ -93,7 +93,7 @@ fn shared_table(report: Report, repairs: Repairs) -> Text {
       "{one.faults.size}",
       "{count_not_back(one.faults)}",
       one.reach.describe(),
-      one.stores.map(store => report.stores[store].name).join(", "),
+      report.describe_stores(one.stores),
     ])
   }
 

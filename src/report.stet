@@ -117,3 +117,8 @@ pub fn Report.describe_period(self) -> Text {
 pub fn Report.describe_start(self, began: Start) -> Text {
   if began.is_seen { @time(began.minute) } else { "by {@time(began.minute)}" }
 }
+
+// `positions` are in the list of stores.
+pub fn Report.describe_stores(self, positions: [Int]) -> Text {
+  positions.map(at => @stores[at].name).join(", ")
+}
