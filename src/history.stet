@@ -188,40 +188,26 @@ pub fn History.of(
   cadence: Cadence,
   period: Span,
 ) -> History {
-  // The minutes in all states add up exactly to the period.
+  claim result.name == store.name and result.region == store.region
+  claim result.evidence == evidence_for(store, servers, monitor_silent, cadence, period)
+  claim result.follows(result.evidence, period)
+  claim are_outages_of(result.outages, result.evidence, period)
+  claim result.is_fair_to(store, servers, monitor_silent, cadence, period)
+
+  // The rest follow from those. They're steps toward Report.of's claims that the minutes add up,
+  // and that the incidents have every cut-off minute and all of the downtime.
   claim result.minutes(:healthy)
       + result.minutes(:one_server)
       + result.minutes(:cut_off)
       + result.minutes(:maintenance)
       + result.minutes(:unknown)
     == period.length()
-  claim every segment in result.timeline {
-    every minute in segment.span.start..segment.span.end {
-      // Unknown time is exactly the monitor's silence.
-      (segment.state == :unknown) == covers(monitor_silent.list, minute)
-    }
-  }
-
-  claim every segment in result.timeline {
-    every minute in segment.span.start..segment.span.end {
-      // A store that was heard isn't cut off.
-      if covers(servers.all_vouched(), minute) { segment.state != :cut_off }
-    }
-  }
-
-  claim result.name == store.name and result.region == store.region
-  claim result.evidence == evidence_for(store, servers, monitor_silent, cadence, period)
-  claim result.follows(result.evidence, period)
-  claim are_outages_of(result.outages, result.evidence, period)
-
-  claim result.is_fair_to(store, servers, monitor_silent, cadence, period)
   claim every minute in period.start..period.end {
     if result.is_at(minute, :cut_off) {
       any outage in result.outages { outage.has(minute) }
     }
   }
 
-  // The outages have all of the downtime.
   claim result.outages.sum(outage => outage.downtime)
     == length_where(result.timeline, uptime.is_down)
 

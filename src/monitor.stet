@@ -51,16 +51,8 @@ fn Pulse.bridges(self, run: Span) -> Bool {
 
 // Returns when the monitor wasn't listening, given the minutes in which it heard from anyone.
 pub fn silent_time(heard: Spans, pulse: Pulse?, interval: Positive) -> Spans {
-  // A whole interval without a heartbeat is a silence from its first minute to its last, unless
-  // it's just the wait for one of the monitor's own that came on time.
-  claim every gap in heard.gaps() {
-    if (gap.end - gap.start >= interval or skips_a_beat(gap, pulse))
-        and not is_bridged(gap, pulse) {
-      every minute in gap.start..gap.end { covers(result.list, minute) }
-    }
-  }
-
-  // No other time is, apart from the monitor's brief returns.
+  // It's silent when it hears nobody for a whole interval, unless that's just the wait for one of
+  // its own heartbeats that came on time. No other time is silent, apart from its brief returns.
   claim every minute: Int {
     covers(result.list, minute) == is_monitor_silent(heard.list, pulse, interval, minute)
   }

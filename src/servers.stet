@@ -10,7 +10,6 @@ pub data Cadence { interval: Positive, misses: Positive }
 
 // Returns the minutes that a heartbeat vouches for, which last until the next one is due.
 pub fn Cadence.vouched_by(self, heartbeat: Minute) -> Span {
-  claim result.start <= heartbeat < result.end
   claim result.start == heartbeat and result.length() == @interval
 
   Span { start: heartbeat, end: heartbeat + @interval }

@@ -18,6 +18,19 @@ pub fn of_store(servers: Servers, monitor_silent: Spans, cadence: Cadence) -> Si
   spec b = servers.b.vouched.list
   spec all = servers.all_vouched()
 
+  // A store is cut off exactly when its servers and their retired names are silent as one.
+  claim every minute in earliest..latest {
+    covers(result.cut_off.list, minute) == is_silent(all, monitor_silent.list, cadence, minute)
+  }
+
+  // Each server is judged on the time when its store was heard.
+  claim every minute in earliest..latest {
+    unheard = result.cut_off.list + monitor_silent.list
+    covers(result.a.list, minute) == is_server_silent(a, unheard, cadence, minute)
+      and covers(result.b.list, minute) == is_server_silent(b, unheard, cadence, minute)
+  }
+
+  // The rest are about harms, and don't use those rules, so they'd catch a mistake in one.
   // A store is never cut off while any of its heartbeats vouches for it.
   claim every minute: Int {
     if covers(all, minute) { not covers(result.cut_off.list, minute) }
@@ -74,18 +87,6 @@ pub fn of_store(servers: Servers, monitor_silent: Spans, cadence: Cadence) -> Si
     unheard = result.cut_off.list + monitor_silent.list
     (covers(result.a.list, minute) or not is_long_dead(a, unheard, cadence, minute))
       and (covers(result.b.list, minute) or not is_long_dead(b, unheard, cadence, minute))
-  }
-
-  // A store is cut off exactly when its servers and their retired names are silent as one.
-  claim every minute in earliest..latest {
-    covers(result.cut_off.list, minute) == is_silent(all, monitor_silent.list, cadence, minute)
-  }
-
-  // Each server is judged on the time when its store was heard.
-  claim every minute in earliest..latest {
-    unheard = result.cut_off.list + monitor_silent.list
-    covers(result.a.list, minute) == is_server_silent(a, unheard, cadence, minute)
-      and covers(result.b.list, minute) == is_server_silent(b, unheard, cadence, minute)
   }
 
   reached = servers.reached()

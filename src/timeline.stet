@@ -131,6 +131,8 @@ pub fn Evidence.segment_at(self, start: Minute, limit: Minute) -> Segment {
 // Cuts the period into segments, in order.
 pub fn Evidence.timeline(self, period: Span) -> List<Segment> {
   claim is_timeline_of(result, self, period)
+
+  // This is a step toward the claim that a store's minutes add up to the period.
   claim result.sum(segment => segment.span.length()) == period.length()
 
   var segments = List<Segment>(), at = period.start

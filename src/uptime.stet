@@ -27,9 +27,6 @@ pub spec fn is_up(segment: Segment) -> Bool {
 pub spec fn is_down(segment: Segment) -> Bool { segment.is_open and segment.state == :cut_off }
 
 pub fn Uptime.of(segments: [Segment]) -> Uptime {
-  claim (result.down > 0)
-    == any segment in segments { segment.is_open and segment.state == :cut_off }
-
   claim result.up == length_where(segments, is_up)
     and result.down == length_where(segments, is_down)
 
@@ -71,6 +68,7 @@ pub fn Uptime.hundredths(self) -> Int? {
     share * (@up + @down) <= 10_000 * @up < (share + 1) * (@up + @down)
   }
 
+  // This follows from rounding down, and is a step toward `percentage`'s claims.
   claim (result == 10_000) == (@up > 0 and @down == 0)
 
   if @up + @down == 0 { none } else { 10_000 * @up / (@up + @down) }
