@@ -102,18 +102,8 @@ pub spec fn are_faults_of(faults: [Fault], store: Int, evidence: Evidence, perio
   }
 }
 
-spec fn is_unheard_in(server: Server, silent: Spans) -> Bool {
-  every silence in silent.list { avoids(server.vouched.list, silence) }
-}
-
-// Whether neither server is silent in a minute that it vouches for.
-pub spec fn is_consistent(evidence: Evidence) -> Bool {
-  is_unheard_in(evidence.servers.a, evidence.silences.a)
-    and is_unheard_in(evidence.servers.b, evidence.silences.b)
-}
-
 pub fn of_store(store: Int, evidence: Evidence, period: Span) -> List<Fault> {
-  proved require is_consistent(evidence)
+  proved require evidence.is_consistent()
   claim are_faults_of(result, store, evidence, period)
 
   a = of_server(store, evidence.servers.a, evidence.silences.a, evidence, period)
@@ -129,7 +119,7 @@ fn of_server(
   evidence: Evidence,
   period: Span,
 ) -> List<Fault> {
-  proved require is_unheard_in(server, silent)
+  proved require server.is_unheard_in(silent)
   claim are_faults_of_server(result, store, server, silent, evidence, period)
 
   silent.list.filter_map(silence => fault_in(silence, store, server, evidence, period))

@@ -138,6 +138,9 @@ pub fn evidence_for(
 
   claim result.open == store.hours.during(period, store.clocks)
 
+  // This is a step toward what Repairs.of requires of a report.
+  claim result.is_consistent()
+
   // However often its line drops, a store with a dead server doesn't go on reading healthy.
   claim every minute: Int {
     unheard = result.silences.cut_off.list + monitor_silent.list

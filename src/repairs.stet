@@ -39,7 +39,7 @@ spec fn hits_several_stores(group: [Fault]) -> Bool {
 }
 
 pub fn Repairs.of(report: Report) -> Repairs {
-  proved require every shown in report.stores { faults.is_consistent(shown.evidence) }
+  proved require every shown in report.stores { shown.evidence.is_consistent() }
 
   // The list has each store's faults and no others, from the evidence that its row comes from.
   claim any by_store: List<List<Fault>> {

@@ -51,6 +51,7 @@ pub fn Report.of(stores: [Store], heard: Heard, settings: Settings) -> Report {
     shown.name == stores[at].name
       and shown.region == stores[at].region
       and shown.evidence == evidence
+      and shown.evidence.is_consistent()
       and shown.follows(evidence, span)
       and history.are_outages_of(shown.outages, evidence, span)
   }

@@ -1,5 +1,5 @@
 // A store's two servers: their names, and the minutes that their heartbeats vouch for.
-import ./spans { Minute, Span, Spans, covers }
+import ./spans { Minute, Span, Spans, avoids, covers }
 
 // The upper limit is only there to keep the arithmetic in range.
 pub type Positive = Int where 1 <= it <= 1_000_000_000
@@ -29,6 +29,10 @@ pub data Successor { name: Text, since: Minute }
 // Returns the name that's in service in a minute.
 pub fn Server.name_at(self, minute: Minute) -> Text? {
   @successors.last_where(successor => successor.since <= minute)?.name else @name
+}
+
+pub spec fn Server.is_unheard_in(self, silent: Spans) -> Bool {
+  every silence in silent.list { avoids(@vouched.list, silence) }
 }
 
 pub data Servers { a: Server, b: Server }

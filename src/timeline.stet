@@ -35,6 +35,11 @@ pub data Evidence {
   open: Spans,
 }
 
+// Whether neither server is silent in a minute that it vouches for.
+pub spec fn Evidence.is_consistent(self) -> Bool {
+  @servers.a.is_unheard_in(@silences.a) and @servers.b.is_unheard_in(@silences.b)
+}
+
 pub data Segment { span: Span, state: State, is_open: Bool }
 
 // Whether the evidence bears out what a segment says of one minute.
