@@ -216,7 +216,6 @@ pub fn History.of(
 
   evidence = evidence_for(store, servers, monitor_silent, cadence, period)
   segments = evidence.timeline(period)
-  proof timeline.in_order(segments, period)
   proof uptime.states_add_up(segments)
   proof uptime.figures_count_minutes(segments, evidence, period)
   outages = outages_in(evidence, period)

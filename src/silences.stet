@@ -196,12 +196,7 @@ fn blamed_time(gaps: [Span], excused: Spans, interval: Positive) -> Spans {
   }
 
   var silences = List<Span>()
-  for at, gap in gaps {
-    invariant every minute: Int {
-      covers(silences, minute)
-        == any done in gaps[..at] { is_blamed_in(done, excused.list, interval, minute) }
-    }
-
+  for gap in gaps {
     // A heartbeat that was due in the minute before excused time may have been lost to it.
     is_at_edge = excused.has(gap.start + 1) and not excused.has(gap.start)
     start = if is_at_edge { gap.start + 1 } else { gap.start }

@@ -164,6 +164,7 @@ proof fn long_dead_is_silent(vouched: [Span], gaps: [Span], excused: [Span], cad
     }
   } by {
     if gaps.first_where(gap => gap.start <= wait.start and wait.end <= gap.end) is some(gap) {
+      // The whole gap has at least as many overdue minutes as this part of it.
       spans.count_splits(wait.start, minute + 1, gap.end, one => not covers(excused, one))
       prove count_overdue(excused, gap) >= (cadence.misses + 2) * cadence.interval
     }
