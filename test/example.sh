@@ -39,4 +39,9 @@ Shared  Began             Faults  Not back  Reach                               
 END
 sed -n '/^Incident/,$p' report | diff expected -
 
+# The report has every line that README.md quotes from it.
+sed -n '/^```text$/,/^```$/{/^```/!p;}' "$example/../README.md" > quoted
+[ -s quoted ]
+if grep -vxFf report quoted; then echo "README.md's lines above are out of date"; exit 1; fi
+
 cmp strips.svg "$example/strips.svg" || { echo "example/strips.svg is out of date"; exit 1; }
